@@ -1,0 +1,23 @@
+// What a table holds: the versions of single keys, and deletions of whole ranges of keys.
+
+// Keys are ordered byte by byte. Any bytes will do, and so will none.
+pub type Key = List<u8>
+
+// A greater version is newer. A snapshot is a version too, and reads nothing newer than itself.
+pub type Version = u64
+
+// The snapshot of a reader who sees everything.
+pub const latest: Version = u64.max_value()
+
+// One version of a key. It's a deletion if it has no value.
+pub data Revision { version: Version, value: List<u8>? }
+
+// All that one table holds for a key, oldest first.
+pub data Row { key: Key, revisions: List<Revision> }
+
+// Hides the older versions of each key from `start` up to, but not including, `end`.
+pub data RangeDeletion { start: Key, end: Key, version: Version } where start < end
+
+RangeDeletion is Ordered
+
+pub fn RangeDeletion.covers(self, key: [u8]) -> Bool { @start <= key < @end }
