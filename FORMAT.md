@@ -14,3 +14,27 @@ A block is one or more rows, in ascending order of their keys. A row has every v
 | and `n` | 0 for a deletion, or else the value's size plus 1, followed by the value |
 
 A block ends with the row that takes it to 16,384 bytes or more. Only a table's last block is usually shorter.
+
+## The directory
+It begins with an `n`, the number of blocks, and the index, which has this for each block in order:
+
+| Field | Meaning |
+|-|-|
+| `n` | the block's size. The first block is at offset 0, and there are no gaps |
+| 4 bytes | the block's checksum |
+| `bytes`, `bytes` | its first key and its last. The first is above the previous block's last |
+
+The rest of the directory is the range deletions, with no repeats, in ascending order of these fields:
+
+| Field | Meaning |
+|-|-|
+| `bytes` | the first key that's deleted |
+| `bytes` | the key at which the deletion stops, which is greater, and isn't deleted |
+| `n` | the version |
+
+## The footer
+| Field | Meaning |
+|-|-|
+| 8 bytes | the directory's offset |
+| 4 bytes | the directory's checksum |
+| 8 bytes | `SSTABLE1` |
