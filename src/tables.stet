@@ -1,0 +1,73 @@
+// Reads a table file. Only its directory and one block at a time are kept in memory.
+import io
+import ./blocks { Damage }
+import ./directory { Directory, footer_size }
+import ./entries { Row }
+
+// A table that can't be read, or is damaged.
+pub data Unreadable { message: Text }
+
+pub type Table {
+  pub readonly name: Text,
+  pub readonly size: Size,
+  pub readonly directory: Directory,
+  file: io.File,
+}
+
+pub fn Table.open(path: Path, name: Str) -> Table fails Unreadable {
+  reading(name, () => {
+    file = io.open(path)
+    size = file.size()
+    footer_offset = Size.of(size - footer_size) else fail Damage.not_a_table
+    footer = directory.decode_footer(read_part(file, footer_offset, footer_size), footer_offset)
+    bytes = read_part(file, footer.directory_offset, footer_offset - footer.directory_offset)
+    Table { name, size, directory: directory.decode(bytes, footer), file }
+  })
+}
+
+// A position among one table's rows.
+pub type Scan {
+  source: read Table,
+  next_block: Size,
+  rows: List<Row> = [],  // What's left of the current block, last row first.
+}
+
+// Starts at the first row whose key is at least `from`. The index says which block that's in.
+pub fn Table.scan(self, from: [u8] = []) -> Scan fails Unreadable {
+  first_block = @directory.index.partition_point(entry => entry.last < from)
+  var scan = Scan { source: self, next_block: first_block }
+  scan.read_next_block()
+  scan.rows.retain(row => row.key >= from)
+  scan
+}
+
+Scan is Iterator {
+  fn next(edit self) -> Row? fails Unreadable {
+    if @rows.is_empty() { @read_next_block() }
+    @rows.pop()
+  }
+}
+
+fn Scan.read_next_block(edit self) {
+  entry = @source.directory.index.get(@next_block) else return
+  @rows = reading(@source.name, () => {
+    entry.decode_block(read_part(@source.file, entry.offset, entry.size))
+  })
+
+  @rows.reverse()
+  @next_block += 1
+}
+
+fn read_part(file: io.File, offset: Int, size: Int) -> List<u8> {
+  file.read_exact(offset, size) else fail file.error(:changed)
+}
+
+// Names the table in any failure of `work`.
+fn reading<T: Owned>(name: Str, work: fn() -> T fails Damage | io.Error) -> T fails Unreadable {
+  work() catch e {
+    match e {
+      Damage(damage) => fail Unreadable { message: "{name}: {damage.message}" }
+      io.Error(problem) => fail Unreadable { message: problem.unquoted() }
+    }
+  }
+}

@@ -1,0 +1,58 @@
+import system { FakeDisk }
+import ./builder { Builder }
+import ./entries { Key, RangeDeletion, Revision }
+import ./samples { put_row, rows_of }
+
+with Fs, Disk, FileInfo, FileControl = FakeDisk.new()
+
+fn encode(rows: [Row], ranges: [RangeDeletion] = []) -> List<u8> {
+  var builder = Builder(), bytes = List<u8>()
+  for row in rows {
+    builder.add(row)
+    bytes += builder.take_output()
+  }
+
+  bytes + builder.finish(ranges)
+}
+
+fn open_bytes(bytes: [u8]) -> Table {
+  Fs.files["t"] = bytes
+  Table.open("t", "t")
+}
+
+fn read_rows(bytes: [u8]) -> List<Row> {
+  opened = open_bytes(bytes)
+  opened.scan().list()
+}
+
+test "a table reads back" (points: List<(Key, Revision)>, ranges: List<RangeDeletion>) {
+  rows = rows_of(points)
+  opened = open_bytes(encode(rows, ranges))
+  expect opened.scan().list() == rows
+  expect Set.of(opened.directory.ranges) == Set.of(ranges)
+}
+
+test "a scan can start at any key, or between two" {
+  rows = List.filled_by(12, i => put_row("key{10 + 2 * i}", 1, List.filled(5000, u8(i))))
+  opened = open_bytes(encode(rows))
+  expect opened.directory.index.size == 3
+  for number in 9..35 {
+    from = "key{number.zero_pad(2)}"
+    expect opened.scan(from).list() == rows.filter(row => row.key >= from.bytes)
+  }
+}
+
+test "any flipped bit, and any cut, is noticed" {
+  good = encode(
+    [put_row("apple", 3, "red"), put_row("apricot", 200, "")],
+    [RangeDeletion { start: "a".bytes, end: "b".bytes, version: 9 }],
+  )
+  for at in 0..good.size {
+    expect read_rows(good[..at]) fails Unreadable { .. }
+    for bit in 0..8 {
+      var bad = copy good
+      bad[at] ^= u8(1) << bit
+      expect read_rows(bad) fails Unreadable { .. }
+    }
+  }
+}
