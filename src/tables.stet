@@ -41,7 +41,7 @@ pub fn Table.scan(self, from: [u8] = []) -> Scan fails Unreadable {
   scan
 }
 
-Scan is Iterator {
+pub Scan is Iterator {
   fn next(edit self) -> Row? fails Unreadable {
     if @rows.is_empty() { @read_next_block() }
     @rows.pop()
