@@ -2,28 +2,45 @@
 import cli
 import io
 import system
+import ./arguments { KeyArgument }
+import ./entries { Version }
 import ./listing
+import ./merge
+import ./notation
 import ./tables { Table }
 
+const no_value: u8 = 1
 const bad_input: u8 = 2
 const write_failed: u8 = 3
 
 // Merges sorted table files, and keeps what the snapshots in use still need.
 type Command =
-  | pack(listing: cli.FileOrDash, Pack)  // make a table from a listing
-  | dump(file: cli.File)                 // print a table as a listing
-  | info(files: Files)                   // print each table's size and range of keys
+  | get(key: KeyArgument, files: Files, Get)  // print the value that a reader finds for a key
+  | pack(listing: cli.FileOrDash, Pack)       // make a table from a listing
+  | dump(file: cli.File)                      // print a table as a listing
+  | info(files: Files)                        // print each table's size and range of keys
 
 type Files = List<cli.File> where it.size > 0
+
+data Get {
+  snapshot: Version?,  // read at this snapshot, and not the latest state
+}
 
 data Pack {
   out: cli.File,  // the table to create
 }
 
 Command is cli.Cli
+Get is cli.Cli { snapshot as "-s --snapshot VERSION" }
 Pack is cli.Cli { out as "-o --out FILE" }
 
 data Failure { exit_code: u8, message: Text }
+
+fn get(key: KeyArgument, inputs: [Table], snapshot: Version) {
+  value = merge.look_up(inputs, key.bytes, snapshot)
+    else fail Failure { exit_code: no_value, message: "{key} has no value" }
+  print_line(notation.word(value))
+}
 
 fn pack(source: cli.FileOrDash, out: Path) {
   text = io.reader_or_stdin(source.path()).read_all() catch e {
@@ -43,6 +60,8 @@ fn print_line(line: Str) { Console.print(line) }
 
 fn run(command: Command) {
   match command {
+    :get(key, files, options) =>
+      get(key, files.map(open_table), options.snapshot else entries.latest)
     :pack(source, options) => pack(source, options.out.path())
     :dump(file) => listing.dump(open_table(file), print_line)
     :info(files) => for file in files {
@@ -62,6 +81,7 @@ fn main() -> u8 {
     return match e {
       Failure(failure) => report(failure.exit_code, failure.message)
       tables.Unreadable(unreadable) => report(bad_input, unreadable.message)
+      merge.Conflict(conflict) => report(bad_input, conflict.message)
       io.Error(problem) => report(write_failed, problem.unquoted())
     }
   }

@@ -68,3 +68,26 @@ test "a missing or damaged table is refused" with scenarios {
     expect run_command("dump t") == refusal(2, "t: it's damaged: a checksum doesn't match")
   })
 }
+
+test "get finds the newest value that's not hidden at a snapshot" with scenarios {
+  older = "put a 2 two\nput a 6 six\nput b 1 x\nput c 1 y"
+  newer = "delete a 4\nput a 6 six\ndelete-range a c 8\nput b 8 tie"
+  with_tables([("older", older), ("newer", newer)], () => {
+    for snapshot in [1, 4, 5, 8] {
+      expect run_command("get a older newer -s {snapshot}") == refusal(1, "a has no value")
+    }
+
+    expect output_of("get a older newer -s 2") == ["two"]
+    expect output_of("get a older newer -s 7") == ["six"]
+    expect output_of("get b older newer") == ["tie"]
+    expect output_of("get %63 older newer") == ["y"]
+    expect run_command("get bb older newer") == refusal(1, "bb has no value")
+    expect run_command("get 100% older").exit_code == 2
+  })
+}
+
+test "tables that contradict each other are refused" with scenarios {
+  with_tables([("t", "put a 1 x"), ("u", each("put a 1 y", "delete a 1"))], () => {
+    expect run_command("get a t u") == refusal(2, "t and u disagree about version 1 of a")
+  })
+}

@@ -1,0 +1,16 @@
+// Values that the command line writes in a notation of their own.
+import system
+import ./entries { Key }
+import ./notation
+
+pub data KeyArgument { bytes: Key }
+
+pub KeyArgument is Shown, FromText {
+  misfit = `must be a key, with %XX for any quote or percent sign, or "" if it's empty`
+
+  fn text(self) -> Text { notation.word(@bytes) }
+
+  fn read(text: Str) -> KeyArgument? {
+    KeyArgument { bytes: try notation.parse_word(system.raw_name_bytes(text)) }
+  }
+}

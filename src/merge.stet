@@ -1,0 +1,100 @@
+// Reads several tables as one, a key at a time.
+import ./entries { Key, Revision, Row, Version }
+import ./notation { word }
+import ./tables { Scan, Table, Unreadable }
+
+// A revision, and the position of its table among the inputs.
+pub data Found { source: Size, revision: Revision }
+
+// All that the inputs hold for one key. `found` has each version once, oldest first, and `repeats`
+// has the identical copies that later inputs hold.
+pub data History { key: Key, found: List<Found>, repeats: List<Found> = [] }
+
+// Two inputs hold different things for one version of a key, so no merge of them can be right.
+pub data Conflict { message: Text }
+
+data Head { row: Row, source: Size }
+
+pub type Merge {
+  inputs: [Table],
+  scans: List<Scan>,
+  heads: Heap<Head>,  // The next row of each input that has one.
+}
+
+fn comes_before(a: Head, b: Head) -> Bool {
+  a.row.key < b.row.key or (a.source < b.source and a.row.key == b.row.key)
+}
+
+// Starts at the first key that's at least `from`.
+pub fn Merge.new(inputs: [Table], from: [u8] = []) -> Merge fails Unreadable {
+  var scans = List<Scan>(), heads = Heap<Head>()
+  for source, input in inputs {
+    var scan = input.scan(from)
+    if scan.next() is some(row) { heads.push(Head { row, source }, comes_before) }
+    scans.push(scan)
+  }
+
+  Merge { inputs, scans, heads }
+}
+
+pub Merge is Iterator {
+  fn next(edit self) -> History? fails Unreadable | Conflict {
+    if @heads.is_empty() { return none }
+    var found = List<Found>()
+    key = @take_head(edit found)
+    if not @is_at(key) { return History { key, found } }
+
+    while @is_at(key) { _ = @take_head(edit found) }
+    @combine(key, found)
+  }
+}
+
+fn Merge.is_at(self, key: [u8]) -> Bool { @heads.peek() is some(head) and head.row.key == key }
+
+// Moves the first head's revisions to `found`, advances its input, and returns its key.
+fn Merge.take_head(edit self, edit found: List<Found>) -> Key {
+  source = @heads.peek()?.source else panic("the caller saw a head")
+  head = match take @scans[source].next() {
+    some(row) => @heads.replace_first(Head { row, source }, comes_before)
+    none => @heads.pop(comes_before) else panic("the caller saw a head")
+  }
+
+  Row { key, revisions } = take head.row
+  for revision in take revisions { found.push(Found { source, revision }) }
+  key
+}
+
+fn Merge.combine(self, take key: Key, take found: List<Found>) -> History {
+  found.sort_by(each => each.revision.version)
+  var history = History { key, found: [] }
+  for each in take found {
+    version = each.revision.version
+    if history.found.last() is some(first) and first.revision.version == version {
+      if first.revision != each.revision {
+        names = "{@inputs[first.source].name} and {@inputs[each.source].name}"
+        fail Conflict { message: "{names} disagree about version {version} of {word(history.key)}" }
+      }
+
+      history.repeats.push(each)
+    } else {
+      history.found.push(each)
+    }
+  }
+
+  history
+}
+
+// Returns the value that a reader at this snapshot finds for the key.
+pub fn look_up(inputs: [Table], key: [u8], snapshot: Version) -> List<u8>? {
+  var merge = Merge(inputs, from: key)
+  if not merge.is_at(key) { return none }
+  history = try merge.next()
+  newest = (try history.found.last_where(each => each.revision.version <= snapshot)).revision
+  for input in inputs {
+    for range in input.directory.ranges {
+      if range.covers(key) and newest.version < range.version <= snapshot { return none }
+    }
+  }
+
+  newest.value
+}
