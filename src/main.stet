@@ -4,9 +4,13 @@ import io
 import system
 import ./arguments { KeyArgument }
 import ./entries { Version }
+import ./explain
 import ./listing
 import ./merge
 import ./notation
+import ./omitted { KeyRange, Omitted }
+import ./plan { Plan }
+import ./snapshots { Snapshots }
 import ./tables { Table }
 
 const no_value: u8 = 1
@@ -15,12 +19,22 @@ const write_failed: u8 = 3
 
 // Merges sorted table files, and keeps what the snapshots in use still need.
 type Command =
+  | explain(files: Files, Explain)            // say why a merge keeps or drops each entry
   | get(key: KeyArgument, files: Files, Get)  // print the value that a reader finds for a key
   | pack(listing: cli.FileOrDash, Pack)       // make a table from a listing
   | dump(file: cli.File)                      // print a table as a listing
   | info(files: Files)                        // print each table's size and range of keys
 
 type Files = List<cli.File> where it.size > 0
+
+type OmittedRange = (KeyArgument, KeyArgument)
+  where it.0.bytes <= it.1.bytes, "can't have its first key after its last"
+
+data Explain {
+  snapshots: List<Version>,     // a snapshot that readers still need
+  omitted: List<OmittedRange>,  // the first and last keys of a file that's left out
+  key: KeyArgument?,            // explain only what bears on this key
+}
 
 data Get {
   snapshot: Version?,  // read at this snapshot, and not the latest state
@@ -31,6 +45,11 @@ data Pack {
 }
 
 Command is cli.Cli
+
+Explain is cli.Cli {
+  snapshots as "-s --snapshot VERSION", omitted as "--omit FIRST LAST", key as "-k --key KEY"
+}
+
 Get is cli.Cli { snapshot as "-s --snapshot VERSION" }
 Pack is cli.Cli { out as "-o --out FILE" }
 
@@ -56,10 +75,19 @@ fn pack(source: cli.FileOrDash, out: Path) {
 
 fn open_table(file: cli.File) -> Table { Table.open(file.path(), file.text()) }
 
+fn open_plan(files: Files, snapshots: [Version], omitted: [OmittedRange]) -> Plan {
+  ranges = omitted.map(((first, last)) => KeyRange { first: first.bytes, last: last.bytes })
+  Plan(files.map(open_table), Snapshots(snapshots), Omitted(ranges))
+}
+
 fn print_line(line: Str) { Console.print(line) }
 
 fn run(command: Command) {
   match command {
+    :explain(files, options) => {
+      planned = open_plan(files, options.snapshots, options.omitted)
+      explain.explain(planned, options.key?.bytes, print_line)
+    }
     :get(key, files, options) =>
       get(key, files.map(open_table), options.snapshot else entries.latest)
     :pack(source, options) => pack(source, options.out.path())

@@ -91,3 +91,58 @@ test "tables that contradict each other are refused" with scenarios {
     expect run_command("get a t u") == refusal(2, "t and u disagree about version 1 of a")
   })
 }
+
+const orchard: List<(Str, Str)> = [
+  ("old", "put apple 1 green\nput apple 3 red\nput fig 2 dry\nput kiwi 6 sour\nput lime 1 tart"),
+  (
+    "new",
+    """
+      delete apple 7
+      delete cherry 8
+      put fig 2 dry
+      delete plum 4
+      delete-range k m 9
+      delete-range m p 9
+      delete-range r t 9
+      """,
+  ),
+]
+
+test "explain gives each kind of reason" with scenarios {
+  with_tables(orchard, () => {
+    expect output_of("explain old new --snapshot 5 --omit p r") == [
+      "keep delete-range k m 9 in new: it hides version 1 of lime, which is kept",
+      "drop delete-range m p 9 in new: no kept value needs it, and no omitted file is beneath it",
+      "keep delete-range r t 9 in new: the omitted file with keys p to r might hold an older value",
+      "drop put apple 1 in old: version 3 replaces it before any snapshot reads it",
+      "keep put apple 3 in old: snapshot 5 reads it",
+      "keep delete apple 7 in new: it hides version 3, which is kept",
+      "drop delete cherry 8 in new: no kept value needs it, and no omitted file is beneath it",
+      "keep put fig 2 in old: snapshot 5 reads it",
+      "drop put fig 2 in new: it repeats the entry in old",
+      "drop put kiwi 6 in old: delete-range k m 9 hides it before any snapshot reads it",
+      "keep put lime 1 in old: snapshot 5 reads it",
+      "keep delete plum 4 in new: the omitted file with keys p to r might hold an older value",
+    ]
+  })
+}
+
+test "explaining one key still finds the other key that needs its range deletion" with scenarios {
+  with_tables(orchard, () => {
+    expect output_of("explain old new new -s 5 --key kiwi") == [
+      "keep delete-range k m 9 in new: it hides version 1 of lime, which is kept",
+      "drop delete-range k m 9 in new: it repeats the entry in new",
+      "drop put kiwi 6 in old: delete-range k m 9 hides it before any snapshot reads it",
+    ]
+    expect output_of("explain old -k fig") == ["keep put fig 2 in old: the latest state reads it"]
+    expect output_of("explain old new -k banana") == []
+  })
+}
+
+test "a backward range or a bad snapshot is refused" with scenarios {
+  with_tables(orchard, () => {
+    ended =
+      run_command("explain old {each("--omit r p", "--omit r", "--omit '' r", "-s -1", "-s x")}")
+    expect (ended.exit_code, ended.stdout) == (2, "")
+  })
+}
