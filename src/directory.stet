@@ -29,14 +29,20 @@ pub fn Directory.encode(self, offset: Size) -> List<u8> {
   output
 }
 
-pub fn append_index_entry(edit output: List<u8>, entry: IndexEntry) {
+pub fn IndexEntry.encoded_size(self) -> Size {
+  var output = List<u8>()
+  append_index_entry(edit output, self)
+  output.size
+}
+
+fn append_index_entry(edit output: List<u8>, entry: IndexEntry) {
   leb128.put(edit output, u64(entry.size))
   output.put_le32(entry.checksum)
   cursor.put_length_prefixed(edit output, entry.first)
   cursor.put_length_prefixed(edit output, entry.last)
 }
 
-pub fn append_range(edit output: List<u8>, range: RangeDeletion) {
+fn append_range(edit output: List<u8>, range: RangeDeletion) {
   cursor.put_length_prefixed(edit output, range.start)
   cursor.put_length_prefixed(edit output, range.end)
   leb128.put(edit output, range.version)

@@ -21,3 +21,16 @@ pub data RangeDeletion { start: Key, end: Key, version: Version } where start < 
 RangeDeletion is Ordered
 
 pub fn RangeDeletion.covers(self, key: [u8]) -> Bool { @start <= key < @end }
+
+// Returns the part below the key, and the rest.
+pub fn RangeDeletion.split_at(self, key: [u8]) -> (RangeDeletion, RangeDeletion) {
+  require @start < key < @end
+
+  claim result.0.version == @version and result.1.version == @version
+  claim every other: Key {
+    result.0.covers(other) == (@covers(other) and other < key)
+      and result.1.covers(other) == (@covers(other) and other >= key)
+  }
+
+  (RangeDeletion { ..self, end: key }, RangeDeletion { ..self, start: key })
+}

@@ -28,7 +28,7 @@ pub fn pack(text: [u8]) -> List<u8> fails BadListing {
   points.sort_by(point => (point.key[..], point.revision.version))
   var builder = Builder()
   for same_key in points.chunks_by(point => point.key[..]) { builder.add(row_of(same_key)) }
-  builder.finish(ranges)
+  builder.finish(ranges).rest
 }
 
 fn row_of(points: [Point]) -> Row {

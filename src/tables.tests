@@ -12,7 +12,7 @@ fn encode(rows: [Row], ranges: [RangeDeletion] = []) -> List<u8> {
     bytes += builder.take_output()
   }
 
-  bytes + builder.finish(ranges)
+  bytes + builder.finish(ranges).rest
 }
 
 fn open_bytes(bytes: [u8]) -> Table {

@@ -1,0 +1,87 @@
+// Divides what survives a merge into tables of about one size, whose ranges of keys don't overlap.
+import leb128
+import ./builder { Builder, Finished }
+import ./entries { Key, RangeDeletion, Row }
+
+pub type Item = row(Row) | range(RangeDeletion)
+
+pub fn Item.key(self) -> [u8] {
+  match self {
+    :row(row) => row.key
+    :range(range) => range.start
+  }
+}
+
+pub type Splitter {
+  target_size: Int,
+  last_key: Key? = none,  // The greatest key that's known to belong in the current table.
+  builder: Builder = Builder(),
+  ranges: List<RangeDeletion> = [],
+  open_ends: Heap<Key> = Heap(),  // The ends of those ranges that reach past the current key.
+  ranges_size: Int = 0,  // The bytes that the ranges take, apart from their open ends.
+  inherited_size: Int = 0,  // The part of that which was carried over from the previous table.
+}
+
+pub fn Splitter.new(target_size: Int) -> Splitter { Splitter { target_size } }
+
+// Says whether the current table should end before the next item, which has this key.
+pub fn Splitter.should_cut_at(edit self, key: [u8]) -> Bool {
+  claim if result { @last_key is some(last) and last < key }
+
+  if not (@last_key is some(last) and last < key) { return false }
+  while @open_ends.peek() is some(end) and end <= key {
+    @ranges_size += key_size(end)
+    @open_ends.pop((a, b) => a < b)
+  }
+
+  size = @builder.size() + @ranges_size + @open_ends.size * key_size(key)
+
+  // A cut repeats each range deletion that crosses it. If those alone filled a table, each key
+  // would get a copy of them all, so a table has to have at least as much of its own as its cut
+  // costs.
+  cut_cost = @open_ends.size * (2 * key_size(key) + leb128.max_size)
+  size >= @target_size and @builder.size() + @ranges_size - @inherited_size >= cut_cost
+}
+
+pub fn Splitter.add(edit self, take item: Item) {
+  require if @last_key is some(last) { last <= item.key() }
+
+  @last_key = item.key()
+  match take item {
+    :row(row) => @builder.add(row)
+    :range(range) => @add_range(range)
+  }
+}
+
+// Returns the current table's bytes that are finished, and haven't been returned before.
+pub fn Splitter.take_output(edit self) -> List<u8> { @builder.take_output() }
+
+// Finishes the current table. If there's a next key, it and all above it go into a new table.
+pub fn Splitter.finish_table(edit self, next_key: [u8]?) -> Finished {
+  require if next_key is some(key) { @last_key is some(last) and last < key }
+
+  current = replace(edit self, Splitter { target_size: @target_size, last_key: next_key })
+  var ranges = List<RangeDeletion>()
+  for range in take current.ranges {
+    if next_key is some(key) and key < range.end {
+      (below, above) = range.split_at(key)
+      ranges.push(below)
+      @add_range(above)
+    } else {
+      ranges.push(range)
+    }
+  }
+
+  @inherited_size = @ranges_size
+  current.builder.finish(ranges)
+}
+
+fn Splitter.add_range(edit self, take range: RangeDeletion) {
+  @ranges_size += key_size(range.start) + number_size(range.version)
+  @open_ends.push(range.end, (a, b) => a < b)
+  @ranges.push(range)
+}
+
+fn key_size(key: [u8]) -> Int { number_size(u64(key.size)) + key.size }
+
+fn number_size(number: u64) -> Int { max(number.bit_width(), 1).ceil_div(7) }
