@@ -1,8 +1,10 @@
 // sst, a compactor of sorted table files. This module has the command line and the exit codes.
 import cli
+import error
 import io
 import system
-import ./arguments { KeyArgument }
+import ./arguments { KeyArgument, SizeArgument }
+import ./compact
 import ./entries { Version }
 import ./explain
 import ./listing
@@ -19,6 +21,7 @@ const write_failed: u8 = 3
 
 // Merges sorted table files, and keeps what the snapshots in use still need.
 type Command =
+  | compact(files: Files, Compact)            // merge tables into a new folder
   | explain(files: Files, Explain)            // say why a merge keeps or drops each entry
   | get(key: KeyArgument, files: Files, Get)  // print the value that a reader finds for a key
   | pack(listing: cli.FileOrDash, Pack)       // make a table from a listing
@@ -29,6 +32,13 @@ type Files = List<cli.File> where it.size > 0
 
 type OmittedRange = (KeyArgument, KeyArgument)
   where it.0.bytes <= it.1.bytes, "can't have its first key after its last"
+
+data Compact {
+  out: cli.File,  // the folder to create
+  snapshots: List<Version>,  // a snapshot that readers still need
+  omitted: List<OmittedRange>,  // the first and last keys of a file that's left out
+  target_size: SizeArgument = SizeArgument { bytes: 64 << 20 },  // the size at which a table ends
+}
 
 data Explain {
   snapshots: List<Version>,     // a snapshot that readers still need
@@ -45,6 +55,13 @@ data Pack {
 }
 
 Command is cli.Cli
+
+Compact is cli.Cli {
+  out as "-o --out FOLDER",
+  snapshots as "-s --snapshot VERSION",
+  omitted as "--omit FIRST LAST",
+  target_size as "-t --target-size SIZE"
+}
 
 Explain is cli.Cli {
   snapshots as "-s --snapshot VERSION", omitted as "--omit FIRST LAST", key as "-k --key KEY"
@@ -84,6 +101,12 @@ fn print_line(line: Str) { Console.print(line) }
 
 fn run(command: Command) {
   match command {
+    :compact(files, options) => {
+      planned = open_plan(files, options.snapshots, options.omitted)
+      for line in compact.compact(planned, options.target_size.bytes, options.out.path()) {
+        print_line(line)
+      }
+    }
     :explain(files, options) => {
       planned = open_plan(files, options.snapshots, options.omitted)
       explain.explain(planned, options.key?.bytes, print_line)
@@ -110,6 +133,7 @@ fn main() -> u8 {
       Failure(failure) => report(failure.exit_code, failure.message)
       tables.Unreadable(unreadable) => report(bad_input, unreadable.message)
       merge.Conflict(conflict) => report(bad_input, conflict.message)
+      error.Error(problem) => report(write_failed, problem.operator_message())
       io.Error(problem) => report(write_failed, problem.unquoted())
     }
   }

@@ -146,3 +146,36 @@ test "a backward range or a bad snapshot is refused" with scenarios {
     expect (ended.exit_code, ended.stdout) == (2, "")
   })
 }
+
+test "compact writes what's kept, and splits range deletions between tables" with scenarios {
+  with_tables(orchard, () => {
+    expect output_of("compact old new --out merged -s 5 --omit p r --target-size 50") == [
+      "000001.sst: 70 bytes, keys apple to fig in 1 block, 1 range deletion",
+      "000002.sst: 66 bytes, keys lime to plum in 1 block, 1 range deletion",
+      "000003.sst: 26 bytes, no keys, 1 range deletion",
+      "kept 7 entries in 3 tables, and dropped 5",
+    ]
+    expect output_of("dump merged/000001.sst")
+      == ["delete-range k lime 9", "put apple 3 red", "delete apple 7", "put fig 2 dry"]
+    expect output_of("dump merged/000002.sst")
+      == ["delete-range lime m 9", "put lime 1 tart", "delete plum 4"]
+    expect output_of("dump merged/000003.sst") == ["delete-range r t 9"]
+  })
+}
+
+test "if nothing survives, the folder is empty" with scenarios {
+  with_tables([("t", "put a 1 x\ndelete-range a b 2")], () => {
+    expect output_of("compact t -o merged") == ["kept 0 entries in 0 tables, and dropped 2"]
+    expect read_file_bytes("merged/000001.sst") is none
+  })
+}
+
+test "compact replaces nothing" with scenarios {
+  with_tables([("t", "put a 1 x")], () => {
+    _ = output_of("compact t -o merged")
+    expect run_command("compact t -o t") == refusal(3, "t: it already exists")
+    expect run_command("compact merged/000001.sst -o merged")
+      == refusal(3, "merged: it already exists")
+    expect output_of("dump {each("t", "merged/000001.sst")}") == ["put a 1 x"]
+  })
+}
