@@ -1,7 +1,10 @@
 // These tests run the real main on a simulated machine.
+import random
 import server/scenarios {
   CommandResult, check_all_or_nothing, read_file_bytes, run_command, write_file,
 }
+
+import ./model { Fact, Home, Stamp, Write }
 
 // Runs a test's commands on a machine that has a table for each of these names and listings.
 fn with_tables(listings: [(Str, Str)], scene: fn()) {
@@ -177,5 +180,133 @@ test "compact replaces nothing" with scenarios {
     expect run_command("compact merged/000001.sst -o merged")
       == refusal(3, "merged: it already exists")
     expect output_of("dump {each("t", "merged/000001.sst")}") == ["put a 1 x"]
+  })
+}
+
+// A generated merge, and what the program made of it.
+data Trial {
+  inputs: List<Fact>,
+  left_out: List<Fact>,
+  snapshots: List<Int>,  // The last is the latest state.
+  outputs: List<List<Fact>>,
+  explanation: List<Text>,
+}
+
+fn Trial.merged(self) -> List<Fact> { @outputs.flat_map(facts => facts) }
+
+fn Trial.might_be_left_out(self, key: Str) -> Bool {
+  @left_out.any(fact => fact.key <= key) and @left_out.any(fact => fact.key >= key)
+}
+
+fn run_trial(writes: [Write], snapshots: [Stamp], target_size: Int) -> Trial {
+  var inputs = List<Fact>(), arguments = ""
+  for home in [Home.first, Home.second, Home.third] {
+    facts = model.facts_in(writes, home)
+    write_file(home.name, listing.pack(facts.map(fact => fact.line()).join("\n")))
+    inputs += facts
+    arguments += " {home.name}"
+  }
+
+  for snapshot in snapshots { arguments += " -s {snapshot}" }
+  left_out = model.facts_in(writes, :left_out)
+  keys = left_out.map(fact => fact.key).sorted()
+  if not keys.is_empty() { arguments += " --omit '{keys[0]}' '{keys[keys.size - 1]}'" }
+
+  report = output_of("compact {arguments} -o out -t {target_size}")
+  outputs = report[..report.size - 1].map(summary => {
+    lines = output_of("dump out/{summary.cut(':').0}")
+    facts = lines.map(line => model.parse(line))
+    expect facts.map(fact => fact.line()) == lines
+    facts
+  })
+
+  Trial {
+    inputs,
+    left_out,
+    snapshots: snapshots.map(stamp => Int(stamp)) + [model.newest],
+    outputs,
+    explanation: output_of("explain {arguments}"),
+  }
+}
+
+fn Trial.expect_same_reads(self, key: Str) {
+  for snapshot in @snapshots {
+    expect model.value_at(@merged(), key, snapshot) == model.value_at(@inputs, key, snapshot)
+    expect model.value_at(@merged() + @left_out, key, snapshot)
+      == model.value_at(@inputs + @left_out, key, snapshot)
+  }
+}
+
+fn Trial.expect_deletions_stay(self, key: Str) {
+  if not @might_be_left_out(key) { return }
+  deletions = @inputs.filter(fact => fact.value is none)
+  expect model.entries_on(@merged(), key).has_all(model.entries_on(deletions, key))
+}
+
+fn Trial.expect_nothing_useless(self) {
+  merged = @merged()
+  for fact in merged {
+    if fact.value is not none {
+      expect @snapshots.any(snapshot => model.value_at(@inputs, fact.key, snapshot) == fact.value)
+    }
+  }
+
+  for fact in @explained("keep").filter(fact => fact.value is none) {
+    expect model.keys.any(key => fact.bears_on(key) and @might_be_left_out(key))
+      or merged.any(older => {
+        older.value is not none and fact.bears_on(older.key) and older.version < fact.version
+      })
+  }
+}
+
+fn Trial.explained(self, verb: Str) -> List<Fact> {
+  @explanation.filter_map(line => line.strip_prefix("{verb} ").map(rest => model.parse(rest)))
+}
+
+fn Trial.expect_every_rule(self) {
+  for key in model.keys {
+    @expect_same_reads(key)
+    @expect_deletions_stay(key)
+    expect @outputs.count(facts => facts.any(fact => fact.bears_on(key))) <= 1
+    expect model.entries_on(@explained("keep"), key) == model.entries_on(@merged(), key)
+  }
+
+  @expect_nothing_useless()
+  expect (@explained("keep") + @explained("drop")).map(fact => fact.line()).sorted()
+    == @inputs.map(fact => fact.line()).sorted()
+}
+
+test "a merge keeps every rule, by a model's account" (
+  writes: List<Write>,
+  snapshots: List<Stamp>,
+  target_size: u8,
+) with scenarios {
+  with_tables([], () => run_trial(writes, snapshots, Int(target_size) + 1).expect_every_rule())
+}
+
+// Generated lists are mostly short, and the hard cases need many entries on one key.
+test "so does a crowded merge" (seed: u64) with scenarios {
+  var rng = random.new(seed)
+  homes = if rng.below(2) == 0 { Home.all[..3] } else { Home.all[..] }
+  writes = List.filled_by(10 + rng.below(30), _ => Write {
+    home: homes[rng.below(homes.size)],
+    spot: rng.below(5),
+    version: rng.below(model.newest + 1),
+    kind: match rng.below(4) {
+      0 => :delete
+      1 => :delete_range(rng.below(5))
+      else => :put
+    },
+  })
+
+  snapshots: List<Stamp> = List.filled_by(rng.below(5), _ => Stamp(rng.below(model.newest)))
+  with_tables([], () => {
+    trial = run_trial(writes, snapshots, 1 + rng.below(120))
+    trial.expect_every_rule()
+
+    key = model.keys[rng.below(model.keys.size)]
+    found = run_command("get '{key}' first second third -s {trial.snapshots[0]}").stdout
+    expect found
+      == (model.value_at(trial.inputs, key, trial.snapshots[0]).map(value => "{value}\n") else "")
   })
 }
