@@ -1,7 +1,7 @@
 // These tests run the real main on a simulated machine.
 import random
 import server/scenarios {
-  CommandResult, check_all_or_nothing, read_file_bytes, run_command, write_file,
+  CommandResult, check_all_or_nothing, check_concurrent, read_file_bytes, run_command, write_file,
 }
 
 import ./model { Fact, Home, Stamp, Write }
@@ -308,5 +308,45 @@ test "so does a crowded merge" (seed: u64) with scenarios {
     found = run_command("get '{key}' first second third -s {trial.snapshots[0]}").stdout
     expect found
       == (model.value_at(trial.inputs, key, trial.snapshots[0]).map(value => "{value}\n") else "")
+  })
+}
+
+const orchard_merge = "compact old new -o merged -s 5 --omit p r -t 50"
+
+test "whatever fails, the folder is whole or missing" with scenarios {
+  with_tables(orchard, () => check_all_or_nothing(orchard_merge))
+}
+
+test "of two merges into one folder, only one succeeds, and a reader sees all or nothing"
+    with scenarios {
+  other = each("compact old -o merged", "info merged/000001.sst merged/000003.sst")
+  with_tables(orchard, () => check_concurrent(orchard_merge, other, busy: ["in progress"]))
+}
+
+fn disk_files() -> Map<Text, List<u8>> {
+  scenarios.main_host().edit_disk((edit disk) => disk.files)
+}
+
+test "damage or a conflict that's found late leaves nothing behind" with scenarios {
+  large = List.filled_by(9, i => "put key{i} 1 {"x".repeat(6000)}").join("\n")
+  with_tables([("large", large), ("rival", "delete key8 1")], () => {
+    var bytes = read_file_bytes("large") else panic("it was just written")
+    bytes[50_000] = 'y'
+    write_file("damaged", bytes)
+    before = disk_files()
+    expect run_command("compact damaged -o merged -t 1")
+      == refusal(2, "damaged: it's damaged: a checksum doesn't match")
+    expect run_command("compact large rival -o merged -t 1")
+      == refusal(2, "large and rival disagree about version 1 of key8")
+    expect disk_files() == before
+  })
+}
+
+test "a full disk is reported, and leaves nothing behind" with scenarios {
+  with_tables(orchard, () => {
+    before = disk_files()
+    scenarios.main_host().edit_disk((edit disk) => { disk.free_bytes = 100 })
+    expect run_command(orchard_merge) == refusal(3, "000002.sst: the disk is full")
+    expect disk_files() == before
   })
 }
