@@ -285,8 +285,8 @@ test "a merge keeps every rule, by a model's account" (
 }
 
 // Generated lists are mostly short, and the hard cases need many entries on one key.
-test "so does a crowded merge" (seed: u64) with scenarios {
-  var rng = random.new(seed)
+test "so does a crowded merge" with scenarios {
+  var rng = random.new(u64(each(0..400)))
   homes = if rng.below(2) == 0 { Home.all[..3] } else { Home.all[..] }
   writes = List.filled_by(10 + rng.below(30), _ => Write {
     home: homes[rng.below(homes.size)],
