@@ -1,4 +1,6 @@
 // The rule that decides which of one key's entries survive.
+part retention_lemmas
+
 must not panic
 
 import ./entries { Version }
@@ -25,9 +27,22 @@ pub fn Verdict.keeps(self) -> Bool {
 
 // Returns a verdict for each event. `is_omitted` says whether an omitted file might hold the key.
 pub fn judge(timeline: [Event], snapshots: Snapshots, is_omitted: Bool) -> List<Verdict> {
+  require is_ascending(timeline)
+
+  claim result.size == timeline.size
+  claim every at in 0..timeline.size {
+    is_fair(timeline, snapshots, is_omitted, result[..at], result[at])
+  }
+
   var verdicts = List<Verdict>()
   var exposed: Size? = none  // The last event that's been kept, if it's a value.
   for at, event in timeline {
+    invariant verdicts.size == at
+    invariant exposed == exposed_value(timeline, verdicts)
+    invariant every done in 0..at {
+      is_fair(timeline, snapshots, is_omitted, verdicts[..done], verdicts[done])
+    }
+
     reader = snapshots.first_reader(event.version)
     verdict: Verdict = if event.is_deletion and is_omitted {
       :over_omitted
@@ -49,4 +64,96 @@ pub fn judge(timeline: [Event], snapshots: Snapshots, is_omitted: Bool) -> List<
   }
 
   verdicts
+}
+
+fn is_ascending(timeline: [Event]) -> Bool {
+  every at in 1..timeline.size { timeline[at - 1].version <= timeline[at].version }
+}
+
+// Whether a reader at this snapshot finds this event, and no later one.
+spec fn is_found(timeline: [Event], at: Int, snapshot: Version) -> Bool {
+  0 <= at < timeline.size
+    and timeline[at].version <= snapshot
+    and (at + 1 == timeline.size or timeline[at + 1].version > snapshot)
+}
+
+// The place of the last event that these verdicts keep, if it's a value.
+spec fn exposed_value(timeline: [Event], verdicts: [Verdict]) -> Int? {
+  if verdicts.is_empty() or verdicts.size > timeline.size { return none }
+  last = verdicts.size - 1
+  if not verdicts[last].keeps() { return exposed_value(timeline, verdicts[..last]) }
+  if timeline[last].is_deletion { none } else { last }
+}
+
+// Whether the reason that a verdict gives is true of the event that follows the earlier verdicts.
+spec fn is_fair(
+  timeline: [Event],
+  snapshots: Snapshots,
+  is_omitted: Bool,
+  earlier: [Verdict],
+  verdict: Verdict,
+) -> Bool {
+  at = earlier.size
+  if at >= timeline.size { return false }
+  is_deletion = timeline[at].is_deletion
+  if is_deletion and is_omitted { return verdict is :over_omitted }
+  match verdict {
+    :read_by(snapshot) =>
+      not is_deletion and snapshots.retains(snapshot) and is_found(timeline, at, snapshot)
+    :hides_value(value) => is_deletion and exposed_value(timeline, earlier) == value
+    :over_omitted => false
+    :replaced => every snapshot: Version {
+      not (snapshots.retains(snapshot) and is_found(timeline, at, snapshot))
+    }
+    :hides_nothing => is_deletion and exposed_value(timeline, earlier) is none
+  }
+}
+
+// The place of the newest event that a snapshot sees, among the first few that are present.
+spec fn newest_seen(timeline: [Event], is_present: [Bool], count: Int, snapshot: Version) -> Int? {
+  claim if result is some(at) { 0 <= at < timeline.size and at < count }
+
+  if count <= 0 or count > timeline.size or count > is_present.size { return none }
+  if is_present[count - 1] and timeline[count - 1].version <= snapshot { return count - 1 }
+  newest_seen(timeline, is_present, count - 1, snapshot)
+}
+
+spec fn value_at(timeline: [Event], place: Int?) -> Int? {
+  if place is some(at) and 0 <= at < timeline.size and not timeline[at].is_deletion {
+    at
+  } else {
+    none
+  }
+}
+
+// Every retained snapshot reads the same value, or none, before and after. `survives` may keep more
+// deletions than the verdicts do, as happens when another key needs a range deletion.
+pub proof fn reads_are_unchanged(
+  timeline: [Event],
+  snapshots: Snapshots,
+  is_omitted: Bool,
+  survives: [Bool],
+  snapshot: Version,
+) {
+  require is_ascending(timeline) and snapshots.retains(snapshot) and survives.size == timeline.size
+  require every at, verdict in judge(timeline, snapshots, is_omitted) {
+    if verdict.keeps() { survives[at] } else { timeline[at].is_deletion or not survives[at] }
+  }
+
+  spec before = newest_seen(timeline, timeline.map(_ => true), timeline.size, snapshot)
+  spec after = newest_seen(timeline, survives, timeline.size, snapshot)
+  claim value_at(timeline, after) == value_at(timeline, before)
+  claim if is_omitted { after == before }
+
+  verdicts = judge(timeline, snapshots, is_omitted)
+  prefix_reads_the_same(
+    timeline,
+    snapshots,
+    is_omitted,
+    verdicts,
+    survives,
+    timeline.map(_ => true),
+    timeline.size,
+    snapshot,
+  )
 }
