@@ -9,10 +9,33 @@ pub data KeyRange { first: Key, last: Key }
 
 // A range that's inside another is dropped, so both ends ascend and a binary search can be used.
 pub type Omitted { ranges: List<KeyRange> }
+  claim is_staircase(@ranges)
+
+spec fn is_staircase(ranges: [KeyRange]) -> Bool {
+  every i in 0..ranges.size {
+    every j in i + 1..ranges.size {
+      ranges[i].first <= ranges[j].first and ranges[i].last < ranges[j].last
+    }
+  }
+}
+
+spec fn any_holds(ranges: [KeyRange], key: [u8]) -> Bool {
+  any range in ranges { range.first <= key <= range.last }
+}
 
 pub fn Omitted.new(given: [KeyRange]) -> Omitted {
+  claim every key: Key { any_holds(result.ranges, key) == any_holds(given, key) }
+
+  by_first = given.sorted_by(range => range.first[..])
   var ranges = List<KeyRange>()
-  for range in given.sorted_by(range => range.first[..]) {
+  for at, range in by_first {
+    invariant is_staircase(ranges)
+    invariant every kept in ranges {
+      every later in at..by_first.size { kept.first <= by_first[later].first }
+    }
+
+    invariant every key: Key { any_holds(ranges, key) == any_holds(by_first[..at], key) }
+
     if ranges.last() is some(previous) and range.last <= previous.last { continue }
     ranges.push(range)
   }
@@ -22,12 +45,18 @@ pub fn Omitted.new(given: [KeyRange]) -> Omitted {
 
 // Returns an omitted range that has this key.
 pub fn Omitted.holding(self, key: [u8]) -> read KeyRange? {
+  claim (result is not none) == any_holds(@ranges, key)
+
   range = try @first_reaching(key)
   if range.first <= key { range } else { none }
 }
 
 // Returns an omitted range that has any of the keys that this deletion covers.
 pub fn Omitted.beneath(self, deletion: RangeDeletion) -> read KeyRange? {
+  claim if result is none {
+    every key: Key { not (deletion.covers(key) and any_holds(@ranges, key)) }
+  }
+
   range = try @first_reaching(deletion.start)
   if range.first < deletion.end { range } else { none }
 }
