@@ -83,6 +83,7 @@ fn write_tables(plan: Plan, target_size: Int, edit tree: TreeWriter) -> List<Tex
     name = "{(summaries.size + 1).zero_pad(6)}.sst"
     tree.add_file(name, write => {
       while pending is some(item) and not splitter.should_cut_at(item.key()) {
+        // allow(slow-guard): one comparison of keys confirms that they ascend.
         splitter.add(replace(edit pending, survivors.next()) else panic("it was just matched"))
         output = splitter.take_output()
         if not output.is_empty() { write(output) }

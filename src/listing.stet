@@ -27,6 +27,8 @@ pub fn pack(text: [u8]) -> List<u8> fails BadListing {
 
   points.sort_by(point => (point.key[..], point.revision.version))
   var builder = Builder()
+
+  // allow(slow-guard): one comparison of keys confirms that they ascend.
   for same_key in points.chunks_by(point => point.key[..]) { builder.add(row_of(same_key)) }
   builder.finish(ranges).rest
 }

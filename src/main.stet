@@ -1,6 +1,7 @@
 // sst, a compactor of sorted table files. This module has the command line and the exit codes.
 import cli
 import error
+import file_trees
 import io
 import system
 import ./arguments { KeyArgument, SizeArgument }
@@ -14,6 +15,14 @@ import ./omitted { KeyRange, Omitted }
 import ./plan { Plan }
 import ./snapshots { Snapshots }
 import ./tables { Table }
+
+// The only writes are those that create a new table, or a new folder of them.
+claim never uses files except [
+  files.read,
+  io.save_new,
+  file_trees.save_tree_with,
+  file_trees.TreeWriter.add_file,
+]
 
 const no_value: u8 = 1
 const bad_input: u8 = 2

@@ -48,6 +48,7 @@ pub fn Splitter.add(edit self, take item: Item) {
 
   @last_key = item.key()
   match take item {
+    // allow(slow-guard): one comparison of keys confirms that they ascend.
     :row(row) => @builder.add(row)
     :range(range) => @add_range(range)
   }
