@@ -23,6 +23,19 @@ expect_exit 0 "$PROGRAM" pack listing --out old.sst
 expect_exit 0 "$PROGRAM" dump old.sst
 diff listing out
 
+printf 'put apple 7 green\n' | "$PROGRAM" pack - --out new.sst
+cat old.sst new.sst > inputs
+expect_exit 0 "$PROGRAM" compact old.sst new.sst --snapshot 4 --snapshot 5 --out merged
+expect_text out 'kept 3 entries in 1 table, and dropped 0'
+expect_exit 0 "$PROGRAM" get apple merged/*.sst --snapshot 4
+expect_text out red
+expect_exit 1 "$PROGRAM" get apple merged/*.sst --snapshot 5
+expect_exit 0 "$PROGRAM" explain old.sst new.sst
+expect_text out 'drop put apple 3'
+
+expect_exit 3 "$PROGRAM" compact old.sst new.sst --out old.sst
+cat old.sst new.sst | cmp - inputs
+
 expect_exit 2 "$PROGRAM" dump missing
 expect_text err 'no such file or folder'
 
