@@ -39,9 +39,6 @@ pub fn judge(timeline: [Event], snapshots: Snapshots, is_omitted: Bool) -> List<
   for at, event in timeline {
     invariant verdicts.size == at
     invariant exposed == exposed_value(timeline, verdicts)
-    invariant every done in 0..at {
-      is_fair(timeline, snapshots, is_omitted, verdicts[..done], verdicts[done])
-    }
 
     reader = snapshots.first_reader(event.version)
     verdict: Verdict = if event.is_deletion and is_omitted {

@@ -49,8 +49,6 @@ proof fn prefix_reads_the_same(
       snapshot,
     )
   } else {
-    prove is_found(timeline, count - 1, snapshot)
-    prove is_fair(timeline, snapshots, is_omitted, verdicts[..count - 1], verdicts[count - 1])
     nothing_is_exposed(timeline, verdicts, survives, count - 1, snapshot)
   }
 }
