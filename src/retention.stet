@@ -34,6 +34,15 @@ pub fn judge(timeline: [Event], snapshots: Snapshots, is_omitted: Bool) -> List<
     is_fair(timeline, snapshots, is_omitted, result[..at], result[at])
   }
 
+  // No deletion over an omitted file goes, and no value stays without a reader.
+  claim every at, event in timeline {
+    if event.is_deletion and is_omitted { result[at].keeps() }
+  }
+
+  claim every at, event in timeline {
+    if not event.is_deletion and result[at].keeps() { result[at] is :read_by(_) }
+  }
+
   var verdicts = List<Verdict>()
   var exposed: Size? = none  // The last event that's been kept, if it's a value.
   for at, event in timeline {
