@@ -11,3 +11,15 @@
 4. My input files are never changed, and the output appears whole or not at all.
 5. A damaged file, or two files that contradict each other, stop the merge. Nothing is guessed.
 6. The explanation of an entry says what the merge really does with it.
+
+## Other rules
+- A version is a whole number from 0 to 2^64 - 1, and keys are ordered byte by byte. The order of the inputs doesn't change what's written.
+- An omitted file might hold any version of any key in its range.
+- If two inputs hold the same entry, it's kept at most once. If they hold different things for one version of a key, that's a contradiction. A listing can't name one version of a key twice.
+- A range deletion is kept whole if any of its keys needs it, and is split only where an output table ends. Pieces aren't joined again by a later merge.
+- A table ends before the first new key after it reaches the target size, so one key's versions can make it larger. It also grows past the target while the range deletions that a cut would repeat outweigh its own contents.
+- The units of a size are powers of 1,024.
+- Output tables are named 000001.sst and so on, in the order of their keys. If nothing survives, the folder is empty.
+- The output must not exist, even as an empty folder, and the folder above it must. Swapping the new tables in for the old is left to the user.
+- A merge that's killed leaves a hidden folder beside its output, which the next merge into that name removes.
+- `info` reads only a table's directory, and `get` and `explain --key` only the blocks that they need, so they don't notice damage elsewhere. `dump` and `explain` may print some lines before they meet damage.
