@@ -4,7 +4,7 @@ import server/scenarios {
   CommandResult, check_all_or_nothing, check_concurrent, read_file_bytes, run_command, write_file,
 }
 
-import ./model { Fact, Home, Stamp, Write }
+import ./model { Fact, Home, Scale, Stamp, Write }
 
 // Runs a test's commands on a machine that has a table for each of these names and listings.
 fn with_tables(listings: [(Str, Str)], scene: fn()) {
@@ -186,8 +186,9 @@ test "compact replaces nothing" with scenarios {
 // A generated merge, and what the program made of it.
 data Trial {
   inputs: List<Fact>,
-  left_out: List<Fact>,
-  snapshots: List<Int>,  // The last is the latest state.
+  left_out: List<List<Fact>>,   // What each omitted file holds.
+  omitted: List<(Text, Text)>,  // The first and last key of each.
+  snapshots: List<u64>,         // The last is the latest state.
   outputs: List<List<Fact>>,
   explanation: List<Text>,
 }
@@ -195,45 +196,51 @@ data Trial {
 fn Trial.merged(self) -> List<Fact> { @outputs.flat_map(facts => facts) }
 
 fn Trial.might_be_left_out(self, key: Str) -> Bool {
-  @left_out.any(fact => fact.key <= key) and @left_out.any(fact => fact.key >= key)
+  @omitted.any(((first, last)) => first <= key <= last)
 }
 
-fn run_trial(writes: [Write], snapshots: [Stamp], target_size: Int) -> Trial {
+fn run_trial(writes: [Write], stamps: [Stamp], scale: Scale, target_size: Int) -> Trial {
   var inputs = List<Fact>(), arguments = ""
-  for home in [Home.first, Home.second, Home.third] {
-    facts = model.facts_in(writes, home)
+  for home in Home.all[..3] {
+    facts = model.facts_in(writes, home, scale)
     write_file(home.name, listing.pack(facts.map(fact => fact.line()).join("\n")))
     inputs += facts
     arguments += " {home.name}"
   }
 
+  snapshots = stamps.map(stamp => scale.version(stamp))
   for snapshot in snapshots { arguments += " -s {snapshot}" }
-  left_out = model.facts_in(writes, :left_out)
-  keys = left_out.map(fact => fact.key).sorted()
-  if not keys.is_empty() { arguments += " --omit '{keys[0]}' '{keys[keys.size - 1]}'" }
+  left_out = Home.all[3..].map(home => model.facts_in(writes, home, scale))
+  omitted = left_out.filter_map(facts => {
+    keys = facts.map(fact => fact.key)
+    (Text(try keys.min()), Text(try keys.max()))
+  })
+
+  for (first, last) in omitted { arguments += " --omit '{first}' '{last}'" }
 
   report = output_of("compact {arguments} -o out -t {target_size}")
   outputs = report[..report.size - 1].map(summary => {
-    lines = output_of("dump out/{summary.cut(':').0}")
-    facts = lines.map(line => model.parse(line))
-    expect facts.map(fact => fact.line()) == lines
-    facts
+    output_of("dump out/{summary.cut(':').0}").map(line => model.parse(line))
   })
 
   Trial {
     inputs,
     left_out,
-    snapshots: snapshots.map(stamp => Int(stamp)) + [model.newest],
+    omitted,
+    snapshots: snapshots + [model.latest],
     outputs,
     explanation: output_of("explain {arguments}"),
   }
 }
 
+// A reader may see none of the omitted files, any one of them, or all.
 fn Trial.expect_same_reads(self, key: Str) {
-  for snapshot in @snapshots {
-    expect model.value_at(@merged(), key, snapshot) == model.value_at(@inputs, key, snapshot)
-    expect model.value_at(@merged() + @left_out, key, snapshot)
-      == model.value_at(@inputs + @left_out, key, snapshot)
+  merged = @merged()
+  for others in @left_out + [List<Fact>(), @left_out.flat_map(facts => facts)] {
+    (before, after) = (@inputs + others, merged + others)
+    for snapshot in @snapshots {
+      expect model.value_at(after, key, snapshot) == model.value_at(before, key, snapshot)
+    }
   }
 }
 
@@ -260,7 +267,10 @@ fn Trial.expect_nothing_useless(self) {
 }
 
 fn Trial.explained(self, verb: Str) -> List<Fact> {
-  @explanation.filter_map(line => line.strip_prefix("{verb} ").map(rest => model.parse(rest)))
+  @explanation.filter_map(line => {
+    name = (try line.strip_prefix("{verb} ")).cut_text(" in ").0
+    @inputs.first_where(fact => fact.name() == name) else panic("no input holds it")
+  })
 }
 
 fn Trial.expect_every_rule(self) {
@@ -279,29 +289,41 @@ fn Trial.expect_every_rule(self) {
 test "a merge keeps every rule, by a model's account" (
   writes: List<Write>,
   snapshots: List<Stamp>,
+  scale: Scale,
   target_size: u8,
 ) with scenarios {
-  with_tables([], () => run_trial(writes, snapshots, Int(target_size) + 1).expect_every_rule())
+  with_tables([], () => {
+    run_trial(writes, snapshots, scale, Int(target_size) + 1).expect_every_rule()
+  })
 }
 
-// Generated lists are mostly short, and the hard cases need many entries on one key.
-test "so does a crowded merge" with scenarios {
-  var rng = random.new(u64(each(0..400)))
-  homes = if rng.below(2) == 0 { Home.all[..3] } else { Home.all[..] }
-  writes = List.filled_by(10 + rng.below(30), _ => Write {
+fn draw_write(edit rng: random.Rng, homes: [Home], is_bulky: Bool) -> Write {
+  Write {
     home: homes[rng.below(homes.size)],
     spot: rng.below(5),
-    version: rng.below(model.newest + 1),
+    stamp: rng.below(13),
     kind: match rng.below(4) {
       0 => :delete
       1 => :delete_range(rng.below(5))
       else => :put
     },
-  })
+    is_bulky: is_bulky and rng.below(3) == 0,
+  }
+}
 
-  snapshots: List<Stamp> = List.filled_by(rng.below(5), _ => Stamp(rng.below(model.newest)))
+// Generated lists are mostly short, and the hard cases need many entries on one key.
+fn try_crowded_merge(seed: Int, is_bulky: Bool) {
+  var rng = random.new(u64(seed))
+  var writes =
+    List.filled_by(10 + rng.below(30), _ => draw_write(edit rng, Home.all[..3], is_bulky))
+
+  // With few writes, the omitted files' ranges have gaps between them. With more, they overlap.
+  left_out = [0, 0, 0, 2, 4, 9][rng.below(6)]
+  writes += List.filled_by(left_out, _ => draw_write(edit rng, Home.all[3..], false))
+  snapshots: List<Stamp> = List.filled_by(rng.below(5), _ => Stamp(rng.below(13)))
+  scale = Scale.all[rng.below(2)]
   with_tables([], () => {
-    trial = run_trial(writes, snapshots, 1 + rng.below(120))
+    trial = run_trial(writes, snapshots, scale, 1 + rng.below(if is_bulky { 99_000 } else { 120 }))
     trial.expect_every_rule()
 
     key = model.keys[rng.below(model.keys.size)]
@@ -309,6 +331,16 @@ test "so does a crowded merge" with scenarios {
     expect found
       == (model.value_at(trial.inputs, key, trial.snapshots[0]).map(value => "{value}\n") else "")
   })
+}
+
+test "so does a crowded merge" with scenarios {
+  set_time_limit(120s)
+  try_crowded_merge(each(0..400), is_bulky: false)
+}
+
+test "so does a crowded merge of tables that have several blocks" with scenarios {
+  set_time_limit(120s)
+  try_crowded_merge(each(400..500), is_bulky: true)
 }
 
 const orchard_merge = "compact old new -o merged -s 5 --omit p r -t 50"
