@@ -5,6 +5,7 @@ import server/scenarios {
 }
 
 import ./model { Fact, Home, Scale, Stamp, Write }
+import ./reasons { Evidence, Remark }
 
 // Runs a test's commands on a machine that has a table for each of these names and listings.
 fn with_tables(listings: [(Str, Str)], scene: fn()) {
@@ -185,26 +186,24 @@ test "compact replaces nothing" with scenarios {
 
 // A generated merge, and what the program made of it.
 data Trial {
-  inputs: List<Fact>,
-  left_out: List<List<Fact>>,   // What each omitted file holds.
-  omitted: List<(Text, Text)>,  // The first and last key of each.
-  snapshots: List<u64>,         // The last is the latest state.
+  arguments: Text,             // What compact and explain were both given.
+  left_out: List<List<Fact>>,  // What each omitted file holds.
   outputs: List<List<Fact>>,
-  explanation: List<Text>,
+  report: List<Text>,
+  evidence: Evidence,
+  explanation: List<Remark>,
 }
 
-fn Trial.merged(self) -> List<Fact> { @outputs.flat_map(facts => facts) }
-
 fn Trial.might_be_left_out(self, key: Str) -> Bool {
-  @omitted.any(((first, last)) => first <= key <= last)
+  @evidence.omitted.any(((first, last)) => first <= key <= last)
 }
 
 fn run_trial(writes: [Write], stamps: [Stamp], scale: Scale, target_size: Int) -> Trial {
-  var inputs = List<Fact>(), arguments = ""
+  var files = List<(Text, List<Fact>)>(), arguments = ""
   for home in Home.all[..3] {
     facts = model.facts_in(writes, home, scale)
     write_file(home.name, listing.pack(facts.map(fact => fact.line()).join("\n")))
-    inputs += facts
+    files.push((home.name, facts))
     arguments += " {home.name}"
   }
 
@@ -223,22 +222,23 @@ fn run_trial(writes: [Write], stamps: [Stamp], scale: Scale, target_size: Int) -
     output_of("dump out/{summary.cut(':').0}").map(line => model.parse(line))
   })
 
-  Trial {
-    inputs,
-    left_out,
-    omitted,
+  evidence = Evidence {
+    files,
     snapshots: snapshots + [model.latest],
-    outputs,
-    explanation: output_of("explain {arguments}"),
+    omitted,
+    merged: outputs.flat_map(facts => facts),
   }
+
+  explanation = output_of("explain {arguments}").map(line => evidence.parse(line))
+  Trial { arguments, left_out, outputs, report, evidence, explanation }
 }
 
 // A reader may see none of the omitted files, any one of them, or all.
 fn Trial.expect_same_reads(self, key: Str) {
-  merged = @merged()
+  merged = @evidence.merged
   for others in @left_out + [List<Fact>(), @left_out.flat_map(facts => facts)] {
-    (before, after) = (@inputs + others, merged + others)
-    for snapshot in @snapshots {
+    (before, after) = (@evidence.inputs() + others, merged + others)
+    for snapshot in @evidence.snapshots {
       expect model.value_at(after, key, snapshot) == model.value_at(before, key, snapshot)
     }
   }
@@ -246,19 +246,21 @@ fn Trial.expect_same_reads(self, key: Str) {
 
 fn Trial.expect_deletions_stay(self, key: Str) {
   if not @might_be_left_out(key) { return }
-  deletions = @inputs.filter(fact => fact.value is none)
-  expect model.entries_on(@merged(), key).has_all(model.entries_on(deletions, key))
+  deletions = @evidence.inputs().filter(fact => fact.value is none)
+  expect model.entries_on(@evidence.merged, key).has_all(model.entries_on(deletions, key))
 }
 
 fn Trial.expect_nothing_useless(self) {
-  merged = @merged()
+  merged = @evidence.merged
   for fact in merged {
     if fact.value is not none {
-      expect @snapshots.any(snapshot => model.value_at(@inputs, fact.key, snapshot) == fact.value)
+      expect @evidence.snapshots.any(
+        snapshot => model.value_at(@evidence.inputs(), fact.key, snapshot) == fact.value
+      )
     }
   }
 
-  for fact in @explained("keep").filter(fact => fact.value is none) {
+  for fact in @explained_as_kept().filter(fact => fact.value is none) {
     expect model.keys.any(key => fact.bears_on(key) and @might_be_left_out(key))
       or merged.any(older => {
         older.value is not none and fact.bears_on(older.key) and older.version < fact.version
@@ -266,24 +268,41 @@ fn Trial.expect_nothing_useless(self) {
   }
 }
 
-fn Trial.explained(self, verb: Str) -> List<Fact> {
-  @explanation.filter_map(line => {
-    name = (try line.strip_prefix("{verb} ")).cut_text(" in ").0
-    @inputs.first_where(fact => fact.name() == name) else panic("no input holds it")
-  })
+fn Trial.explained_as_kept(self) -> List<Fact> {
+  @explanation.filter(remark => remark.is_kept).map(remark => remark.fact)
+}
+
+// Each entry of each input has one true line, and the report counts them.
+fn Trial.expect_true_explanation(self) {
+  for remark in @explanation { @evidence.expect_true(remark) }
+  for (file, facts) in @evidence.files {
+    remarks = @explanation.filter(remark => remark.file == file)
+    expect remarks.map(remark => remark.fact.name()).sorted()
+      == facts.map(fact => fact.name()).sorted()
+  }
+
+  kept = @explained_as_kept().size
+  counts = @report[@report.size - 1].words().filter_map(word => word.to_int())
+  expect counts == [kept, @outputs.size, @explanation.size - kept]
+}
+
+// Asking about one key picks out its lines, and changes none of them.
+fn Trial.expect_same_explanation(self, key: Str) {
+  expect output_of("explain {@arguments} --key '{key}'").map(line => @evidence.parse(line))
+    == @explanation.filter(remark => remark.fact.bears_on(key))
 }
 
 fn Trial.expect_every_rule(self) {
   for key in model.keys {
     @expect_same_reads(key)
     @expect_deletions_stay(key)
+    @expect_same_explanation(key)
     expect @outputs.count(facts => facts.any(fact => fact.bears_on(key))) <= 1
-    expect model.entries_on(@explained("keep"), key) == model.entries_on(@merged(), key)
+    expect model.entries_on(@explained_as_kept(), key) == model.entries_on(@evidence.merged, key)
   }
 
   @expect_nothing_useless()
-  expect (@explained("keep") + @explained("drop")).map(fact => fact.line()).sorted()
-    == @inputs.map(fact => fact.line()).sorted()
+  @expect_true_explanation()
 }
 
 test "a merge keeps every rule, by a model's account" (
@@ -327,9 +346,11 @@ fn try_crowded_merge(seed: Int, is_bulky: Bool) {
     trial.expect_every_rule()
 
     key = model.keys[rng.below(model.keys.size)]
-    found = run_command("get '{key}' first second third -s {trial.snapshots[0]}").stdout
+    found = run_command("get '{key}' first second third -s {trial.evidence.snapshots[0]}").stdout
     expect found
-      == (model.value_at(trial.inputs, key, trial.snapshots[0]).map(value => "{value}\n") else "")
+      == (model.value_at(trial.evidence.inputs(), key, trial.evidence.snapshots[0])
+          .map(value => "{value}\n")
+        else "")
   })
 }
 

@@ -96,9 +96,13 @@ pub fn facts_in(writes: [Write], home: Home, scale: Scale) -> List<Fact> {
 }
 
 // The newest entry that the snapshot sees decides. A range deletion loses a tie.
-pub fn value_at(facts: [Fact], key: Str, snapshot: u64) -> Text? {
+pub fn entry_at(facts: [Fact], key: Str, snapshot: u64) -> Fact? {
   seen = facts.filter(fact => fact.bears_on(key) and fact.version <= snapshot)
-  (try seen.max_by(fact => (fact.version, fact.end is none))).value
+  try seen.max_by(fact => (fact.version, fact.end is none))
+}
+
+pub fn value_at(facts: [Fact], key: Str, snapshot: u64) -> Text? {
+  (try entry_at(facts, key, snapshot)).value
 }
 
 // Lists the entries that bear on a key, in a form that doesn't depend on where ranges were split.
