@@ -186,7 +186,8 @@ test "compact replaces nothing" with scenarios {
 
 // A generated merge, and what the program made of it.
 data Trial {
-  arguments: Text,             // What compact and explain were both given.
+  arguments: List<Text>,  // The files and options that compact and explain were both given.
+  target_size: Int,
   left_out: List<List<Fact>>,  // What each omitted file holds.
   outputs: List<List<Fact>>,
   report: List<Text>,
@@ -199,25 +200,25 @@ fn Trial.might_be_left_out(self, key: Str) -> Bool {
 }
 
 fn run_trial(writes: [Write], stamps: [Stamp], scale: Scale, target_size: Int) -> Trial {
-  var files = List<(Text, List<Fact>)>(), arguments = ""
+  var files = List<(Text, List<Fact>)>(), arguments = List<Text>()
   for home in Home.all[..3] {
     facts = model.facts_in(writes, home, scale)
     write_file(home.name, listing.pack(facts.map(fact => fact.line()).join("\n")))
     files.push((home.name, facts))
-    arguments += " {home.name}"
+    arguments.push(home.name)
   }
 
   snapshots = stamps.map(stamp => scale.version(stamp))
-  for snapshot in snapshots { arguments += " -s {snapshot}" }
+  for snapshot in snapshots { arguments.push("-s {snapshot}") }
   left_out = Home.all[3..].map(home => model.facts_in(writes, home, scale))
   omitted = left_out.filter_map(facts => {
     keys = facts.map(fact => fact.key)
     (Text(try keys.min()), Text(try keys.max()))
   })
 
-  for (first, last) in omitted { arguments += " --omit '{first}' '{last}'" }
+  for (first, last) in omitted { arguments.push("--omit '{first}' '{last}'") }
 
-  report = output_of("compact {arguments} -o out -t {target_size}")
+  report = output_of("compact {arguments.join(" ")} -o out -t {target_size}")
   outputs = report[..report.size - 1].map(summary => {
     output_of("dump out/{summary.cut(':').0}").map(line => model.parse(line))
   })
@@ -229,8 +230,8 @@ fn run_trial(writes: [Write], stamps: [Stamp], scale: Scale, target_size: Int) -
     merged: outputs.flat_map(facts => facts),
   }
 
-  explanation = output_of("explain {arguments}").map(line => evidence.parse(line))
-  Trial { arguments, left_out, outputs, report, evidence, explanation }
+  explanation = output_of("explain {arguments.join(" ")}").map(line => evidence.parse(line))
+  Trial { arguments, target_size, left_out, outputs, report, evidence, explanation }
 }
 
 // A reader may see none of the omitted files, any one of them, or all.
@@ -288,8 +289,26 @@ fn Trial.expect_true_explanation(self) {
 
 // Asking about one key picks out its lines, and changes none of them.
 fn Trial.expect_same_explanation(self, key: Str) {
-  expect output_of("explain {@arguments} --key '{key}'").map(line => @evidence.parse(line))
+  expect output_of("explain {@arguments.join(" ")} --key '{key}'")
+      .map(line => @evidence.parse(line))
     == @explanation.filter(remark => remark.fact.bears_on(key))
+}
+
+fn Trial.expect_same_bytes(self, arguments: [Text], folder: Str) {
+  expect output_of("compact {arguments.join(" ")} -o {folder} -t {@target_size}") == @report
+  for number in 1..=@outputs.size {
+    name = "{number.zero_pad(6)}.sst"
+    first = read_file_bytes("out/{name}") else panic("it was dumped")
+    expect read_file_bytes("{folder}/{name}") == first
+  }
+}
+
+// Tries each other order of the three inputs, and reverses the snapshots and omitted files too.
+fn Trial.expect_order_is_ignored(self) {
+  for number, order in [[0, 2, 1], [1, 0, 2], [1, 2, 0], [2, 0, 1], [2, 1, 0]] {
+    files = order.map(position => @arguments[position])
+    @expect_same_bytes(@arguments[3..].reversed() + files, "order{number}")
+  }
 }
 
 fn Trial.expect_every_rule(self) {
@@ -303,6 +322,7 @@ fn Trial.expect_every_rule(self) {
 
   @expect_nothing_useless()
   @expect_true_explanation()
+  @expect_order_is_ignored()
 }
 
 test "a merge keeps every rule, by a model's account" (
