@@ -4,7 +4,8 @@ import system
 import ./entries { RangeDeletion, Revision, Row }
 import ./listing
 import ./merge { Conflict }
-import ./plan { Plan, Ruling, Rulings }
+import ./plan { Plan, Rulings }
+import ./ruling { Ruling }
 import ./splitter { Item, Splitter }
 import ./tables { Unreadable }
 

@@ -3,7 +3,8 @@ import ./entries { Key, Version, latest }
 import ./merge { Conflict, Found }
 import ./notation { word }
 import ./omitted { KeyRange }
-import ./plan { Plan, RangeVerdict, Ruling }
+import ./plan { Plan, RangeVerdict }
+import ./ruling { Ruling }
 import ./tables { Unreadable }
 
 // Prints a line for each entry of each input, or just for those that bear on one key.
@@ -58,12 +59,12 @@ fn point_text(key: [u8], found: Found) -> Text {
 fn point_reason(plan: Plan, ruling: Ruling, at: Size) -> Text {
   match ruling.verdicts[at] {
     :read_by(snapshot) => "{reader_name(snapshot)} reads it"
-    :hides_value(value) => "it hides version {plan.version_of(ruling, value)}, which is kept"
+    :hides_value(value) => "it hides version {ruling.timeline[value].version}, which is kept"
     :over_omitted =>
       omitted_reason(plan.omitted.holding(ruling.history.key) else panic("the verdict says so"))
     :replaced => match ruling.origins[at + 1] {
       :point(_) =>
-        "version {plan.version_of(ruling, at + 1)} replaces it before any snapshot reads it"
+        "version {ruling.timeline[at + 1].version} replaces it before any snapshot reads it"
       :range(position) =>
         "{notation.range_line(plan.ranges[position])} hides it before any snapshot reads it"
     }

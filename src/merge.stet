@@ -10,6 +10,12 @@ pub data Found { source: Size, revision: Revision }
 // has the identical copies that later inputs hold.
 pub data History { key: Key, found: List<Found>, repeats: List<Found> = [] }
 
+pub fn History.is_ascending(self) -> Bool {
+  every at in 1..@found.size {
+    @found[at - 1].revision.version < @found[at].revision.version
+  }
+}
+
 // Two inputs hold different things for one version of a key, so no merge of them can be right.
 pub data Conflict { message: Text }
 

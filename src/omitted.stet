@@ -23,8 +23,10 @@ spec fn any_holds(ranges: [KeyRange], key: [u8]) -> Bool {
   any range in ranges { range.first <= key <= range.last }
 }
 
+pub spec fn Omitted.might_hold(self, key: [u8]) -> Bool { any_holds(@ranges, key) }
+
 pub fn Omitted.new(given: [KeyRange]) -> Omitted {
-  claim every key: Key { any_holds(result.ranges, key) == any_holds(given, key) }
+  claim every key: Key { result.might_hold(key) == any_holds(given, key) }
 
   by_first = given.sorted_by(range => range.first[..])
   var ranges = List<KeyRange>()
@@ -45,7 +47,7 @@ pub fn Omitted.new(given: [KeyRange]) -> Omitted {
 
 // Returns an omitted range that has this key.
 pub fn Omitted.holding(self, key: [u8]) -> read KeyRange? {
-  claim (result is not none) == any_holds(@ranges, key)
+  claim (result is not none) == @might_hold(key)
 
   range = try @first_reaching(key)
   if range.first <= key { range } else { none }
@@ -54,7 +56,7 @@ pub fn Omitted.holding(self, key: [u8]) -> read KeyRange? {
 // Returns an omitted range that has any of the keys that this deletion covers.
 pub fn Omitted.beneath(self, deletion: RangeDeletion) -> read KeyRange? {
   claim if result is none {
-    every key: Key { not (deletion.covers(key) and any_holds(@ranges, key)) }
+    every key: Key { not (deletion.covers(key) and @might_hold(key)) }
   }
 
   range = try @first_reaching(deletion.start)

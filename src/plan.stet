@@ -2,9 +2,9 @@
 // here, so that they can't disagree.
 import ./coverage { Coverage }
 import ./entries { Key, RangeDeletion, Version }
-import ./merge { Conflict, History, Merge }
+import ./merge { Conflict, Merge }
 import ./omitted { KeyRange, Omitted }
-import ./retention { Event, Verdict }
+import ./ruling { Ruling }
 import ./snapshots { Snapshots }
 import ./tables { Table, Unreadable }
 
@@ -31,12 +31,6 @@ pub fn Plan.new(
   Plan { inputs, snapshots, omitted, ranges, range_sources }
 }
 
-// Where an event comes from: a position in its history's `found`, or in the plan's `ranges`.
-pub type Origin = point(Size) | range(Size)
-
-// The decisions about one key. There's an origin and a verdict for each event of its timeline.
-pub data Ruling { history: History, origins: List<Origin>, verdicts: List<Verdict> }
-
 pub type Rulings { plan: read Plan, merge: Merge, coverage: Coverage }
 
 // Returns a ruling for each key, from this one on.
@@ -48,32 +42,7 @@ pub Rulings is Iterator {
   fn next(edit self) -> Ruling? fails Unreadable | Conflict {
     history = try @merge.next()
     @coverage.advance_to(history.key)
-    var timeline = List<Event>(), origins = List<Origin>()
-    for at, found in history.found {
-      timeline.push(Event {
-        version: found.revision.version,
-        is_deletion: found.revision.value is none,
-      })
-
-      origins.push(:point(at))
-
-      // If a newer revision comes before the hider, it has the same hider, and adds it in its turn.
-      hider = @coverage.hider_of(found.revision.version, @plan.snapshots) else continue
-      version = @plan.ranges[hider].version
-      if history.found.get(at + 1) is some(newer) and newer.revision.version < version { continue }
-      timeline.push(Event { version, is_deletion: true })
-      origins.push(:range(hider))
-    }
-
-    is_omitted = @plan.omitted.holding(history.key) is not none
-    Ruling { history, origins, verdicts: retention.judge(timeline, @plan.snapshots, is_omitted) }
-  }
-}
-
-pub fn Plan.version_of(self, ruling: Ruling, at: Size) -> Version {
-  match ruling.origins[at] {
-    :point(position) => ruling.history.found[position].revision.version
-    :range(position) => @ranges[position].version
+    Ruling(history, @coverage, @plan.snapshots, @plan.omitted)
   }
 }
 
@@ -109,7 +78,7 @@ pub fn Plan.judge_ranges(self, is_wanted: fn(RangeDeletion) -> Bool) -> Map<Size
     for at, origin in ruling.origins {
       (:range(position), :hides_value(value)) = (origin, ruling.verdicts[at]) else continue
       if verdicts.get(position) is some(:hides_nothing) {
-        verdicts[position] = :hides_value(ruling.history.key, @version_of(ruling, value))
+        verdicts[position] = :hides_value(ruling.history.key, ruling.timeline[value].version)
       }
     }
   }

@@ -29,10 +29,7 @@ pub fn Verdict.keeps(self) -> Bool {
 pub fn judge(timeline: [Event], snapshots: Snapshots, is_omitted: Bool) -> List<Verdict> {
   require is_ascending(timeline)
 
-  claim result.size == timeline.size
-  claim every at in 0..timeline.size {
-    is_fair(timeline, snapshots, is_omitted, result[..at], result[at])
-  }
+  claim are_fair(timeline, snapshots, is_omitted, result)
 
   // No deletion over an omitted file goes, and no value stays without a reader.
   claim every at, event in timeline {
@@ -89,6 +86,18 @@ spec fn exposed_value(timeline: [Event], verdicts: [Verdict]) -> Int? {
   last = verdicts.size - 1
   if not verdicts[last].keeps() { return exposed_value(timeline, verdicts[..last]) }
   if timeline[last].is_deletion { none } else { last }
+}
+
+// Whether each event has a verdict, and the reason that it gives is true.
+pub spec fn are_fair(
+  timeline: [Event],
+  snapshots: Snapshots,
+  is_omitted: Bool,
+  verdicts: [Verdict],
+) -> Bool {
+  verdicts.size == timeline.size and every at in 0..timeline.size {
+    is_fair(timeline, snapshots, is_omitted, verdicts[..at], verdicts[at])
+  }
 }
 
 // Whether the reason that a verdict gives is true of the event that follows the earlier verdicts.

@@ -1,0 +1,147 @@
+// Decides what happens to one key: builds its timeline, and applies the retention rule to that.
+import ./coverage { Coverage }
+import ./entries { RangeDeletion, Version }
+import ./merge { Found, History }
+import ./omitted { Omitted }
+import ./retention { Event, Verdict }
+import ./snapshots { Snapshots }
+
+// Where an event comes from: a position in its history's `found`, or in the plan's `ranges`.
+pub type Origin = point(Size) | range(Size)
+
+// The decisions about one key. There's an origin and a verdict for each event of its timeline.
+pub data Ruling {
+  history: History,
+  timeline: List<Event>,
+  origins: List<Origin>,
+  verdicts: List<Verdict>,
+}
+
+pub fn Ruling.new(
+  take history: History,
+  coverage: Coverage,
+  snapshots: Snapshots,
+  omitted: Omitted,
+) -> Ruling {
+  require history.is_ascending()
+  proved require coverage.is_at(history.key)
+
+  claim result.history == old history
+  claim result.is_sound(coverage.ranges, snapshots, omitted)
+
+  (timeline, origins) = timeline_of(history, coverage, snapshots)
+  verdicts = retention.judge(timeline, snapshots, omitted.holding(history.key) is not none)
+  Ruling { history, timeline, origins, verdicts }
+}
+
+// Lists each revision, and the few range deletions that stand in for all those over the key.
+fn timeline_of(
+  history: History,
+  coverage: Coverage,
+  snapshots: Snapshots,
+) -> (List<Event>, List<Origin>) {
+  proved require history.is_ascending() and coverage.is_at(history.key)
+
+  claim tells(history, coverage.ranges, snapshots, result.0, result.1, history.found.size)
+
+  var timeline = List<Event>(), origins = List<Origin>()
+  for at, found in history.found {
+    invariant tells(history, coverage.ranges, snapshots, timeline, origins, at)
+
+    timeline.push(Event {
+      version: found.revision.version,
+      is_deletion: found.revision.value is none,
+    })
+
+    origins.push(:point(at))
+
+    // If a newer revision comes before the hider, it has the same hider, and adds it in its turn.
+    hider = coverage.hider_of(found.revision.version, snapshots) else continue
+    version = coverage.ranges[hider].version
+    if history.found.get(at + 1) is some(newer) and newer.revision.version < version { continue }
+    timeline.push(Event { version, is_deletion: true })
+    origins.push(:range(hider))
+  }
+
+  (timeline, origins)
+}
+
+// Whether its timeline is true to the key's entries, and its verdicts follow the retention rule.
+pub spec fn Ruling.is_sound(
+  self,
+  ranges: [RangeDeletion],
+  snapshots: Snapshots,
+  omitted: Omitted,
+) -> Bool {
+  @history.is_ascending()
+    and tells(@history, ranges, snapshots, @timeline, @origins, @history.found.size)
+    and retention.are_fair(@timeline, snapshots, omitted.might_hold(@history.key), @verdicts)
+}
+
+// Whether the timeline is true to the first `count` revisions, and the range deletions over them.
+spec fn tells(
+  history: History,
+  ranges: [RangeDeletion],
+  snapshots: Snapshots,
+  timeline: [Event],
+  origins: [Origin],
+  count: Int,
+) -> Bool {
+  origins.size == timeline.size
+    and 0 <= count <= history.found.size
+    and (every position in 0..count {
+      any origin in origins { origin is :point(each) and each == position }
+    })
+    and (every i in 0..timeline.size {
+      every j in i..timeline.size { timeline[i].version <= timeline[j].version }
+    })
+    and every at in 0..timeline.size {
+      is_true_event(
+        history,
+        ranges,
+        snapshots,
+        timeline[at],
+        origins[at],
+        version_after(history, timeline, count, at),
+      )
+    }
+}
+
+// The version of the next event, which may be that of a revision that's still to be added.
+spec fn version_after(history: History, timeline: [Event], count: Int, at: Int) -> Version? {
+  if timeline.get(at + 1) is some(event) { return event.version }
+  history.found.get(count)?.revision.version
+}
+
+// An event has to be a real entry. After a revision, the next event has to come in time for every
+// snapshot that reads any newer entry, even a range deletion that the timeline leaves out.
+spec fn is_true_event(
+  history: History,
+  ranges: [RangeDeletion],
+  snapshots: Snapshots,
+  event: Event,
+  origin: Origin,
+  next: Version?,
+) -> Bool {
+  match origin {
+    :range(position) => position < ranges.size
+      and ranges[position].covers(history.key)
+      and event.is_deletion
+      and event.version == ranges[position].version
+      and (if next is some(version) { event.version <= version })
+    :point(position) => position < history.found.size
+      and event.is_deletion == (history.found[position].revision.value is none)
+      and event.version == history.found[position].revision.version
+      and (if next is some(version) { event.version < version })
+      and (every other in history.found {
+        if event.version < other.revision.version {
+          next is some(version) and version <= other.revision.version
+        }
+      })
+      and every range in ranges {
+        if range.covers(history.key) and event.version < range.version {
+          next is some(version) and version <= snapshots.first_reader(range.version)
+        }
+      }
+  }
+}
