@@ -10,6 +10,8 @@ pub data Found { source: Size, revision: Revision }
 // has the identical copies that later inputs hold.
 pub data History { key: Key, found: List<Found>, repeats: List<Found> = [] }
 
+pub spec fn History.revisions(self) -> [Revision] { @found.map(each => each.revision) }
+
 pub fn History.is_ascending(self) -> Bool {
   every at in 1..@found.size {
     @found[at - 1].revision.version < @found[at].revision.version

@@ -172,3 +172,30 @@ pub proof fn reads_are_unchanged(
     snapshot,
   )
 }
+
+// If a snapshot sees an event after a value that's kept, it sees one that's kept too.
+pub proof fn kept_value_stays_hidden(
+  timeline: [Event],
+  snapshots: Snapshots,
+  is_omitted: Bool,
+  verdicts: [Verdict],
+  value: Int,
+  next: Int,
+  snapshot: Version,
+) {
+  require are_fair(timeline, snapshots, is_omitted, verdicts) and snapshots.retains(snapshot)
+  require 0 <= value < next < timeline.size and timeline[next].version <= snapshot
+  require not timeline[value].is_deletion and verdicts[value].keeps()
+  require every between in value + 1..next { not verdicts[between].keeps() }
+  decreases timeline.size - next
+
+  claim any later in next..timeline.size {
+    verdicts[later].keeps() and timeline[later].version <= snapshot
+  }
+
+  if verdicts[next].keeps() { return }
+  value_is_exposed(timeline, verdicts, value, next)
+  prove is_fair(timeline, snapshots, is_omitted, verdicts[..next], verdicts[next])
+  prove not is_found(timeline, next, snapshot)
+  kept_value_stays_hidden(timeline, snapshots, is_omitted, verdicts, value, next + 1, snapshot)
+}

@@ -1,4 +1,4 @@
-// The induction behind `reads_are_unchanged`.
+// The inductions behind retention's proofs.
 part of retention
 
 spec fn obeys(timeline: [Event], verdicts: [Verdict], survives: [Bool]) -> Bool {
@@ -70,4 +70,14 @@ proof fn nothing_is_exposed(
   if count > 0 {
     nothing_is_exposed(timeline, verdicts, survives, count - 1, snapshot)
   }
+}
+
+proof fn value_is_exposed(timeline: [Event], verdicts: [Verdict], value: Int, count: Int) {
+  require verdicts.size == timeline.size and 0 <= value < count <= timeline.size
+  require not timeline[value].is_deletion and verdicts[value].keeps()
+  require every between in value + 1..count { not verdicts[between].keeps() }
+
+  claim exposed_value(timeline, verdicts[..count]) == value
+
+  if count > value + 1 { value_is_exposed(timeline, verdicts, value, count - 1) }
 }

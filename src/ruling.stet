@@ -1,8 +1,11 @@
 // Decides what happens to one key: builds its timeline, and applies the retention rule to that.
+part ruling_lemmas
+
 import ./coverage { Coverage }
-import ./entries { RangeDeletion, Version }
+import ./entries { RangeDeletion, Revision, Version }
 import ./merge { Found, History }
 import ./omitted { Omitted }
+import ./reads { is_hidden, is_read }
 import ./retention { Event, Verdict }
 import ./snapshots { Snapshots }
 
@@ -64,6 +67,87 @@ fn timeline_of(
   }
 
   (timeline, origins)
+}
+
+pub spec fn Ruling.keeps(self, revision: Revision) -> Bool {
+  any at, origin in @origins {
+    origin is :point(position)
+      and @history.found.get(position)?.revision == revision
+      and @verdicts.get(at) is some(verdict)
+      and verdict.keeps()
+  }
+}
+
+// Whether the key needs the range deletion at this position.
+pub spec fn Ruling.needs(self, position: Int) -> Bool {
+  any at, origin in @origins {
+    origin is :range(each)
+      and each == position
+      and @verdicts.get(at) is some(verdict)
+      and verdict.keeps()
+  }
+}
+
+// A merge leaves each retained read of the key unchanged, if it writes the revisions that the
+// ruling keeps, and the range deletions that the key needs or that are over an omitted file. It may
+// keep any of the others too. `others` and `other_ranges` are whatever the omitted files hold.
+pub proof fn Ruling.leaves_reads_unchanged(
+  self,
+  ranges: [RangeDeletion],
+  snapshots: Snapshots,
+  omitted: Omitted,
+  kept: [Revision],
+  kept_ranges: [RangeDeletion],
+  others: [Revision],
+  other_ranges: [RangeDeletion],
+  snapshot: Version,
+  value: Revision,
+) {
+  spec key = @history.key
+
+  require @is_sound(ranges, snapshots, omitted) and snapshots.retains(snapshot)
+  require @is_obeyed(ranges, omitted, kept, kept_ranges)
+  require others.is_empty() or omitted.might_hold(key)
+
+  claim is_read(value, kept + others, kept_ranges + other_ranges, key, snapshot)
+    == is_read(value, @history.revisions() + others, ranges + other_ranges, key, snapshot)
+
+  all = @history.revisions()
+  prove every each in kept { all.has(each) }
+  hidden_by_either(value.version, kept, others, kept_ranges, other_ranges, key, snapshot)
+  hidden_by_either(value.version, all, others, ranges, other_ranges, key, snapshot)
+  prove if is_hidden(value.version, kept, kept_ranges, key, snapshot) {
+    is_hidden(value.version, all, ranges, key, snapshot)
+  }
+
+  if is_read(value, all, ranges, key, snapshot) {
+    read_value_is_kept(self, ranges, snapshots, omitted, value, snapshot)
+  }
+
+  if not is_hidden(value.version, all, ranges, key, snapshot) { return }
+  if omitted.might_hold(key) {
+    omitted_value_stays_hidden(
+      self, ranges, snapshots, omitted, kept, kept_ranges, value.version, snapshot,
+    )
+  } else if kept.has(value) and value.value is not none {
+    kept_value_stays_hidden(self, ranges, snapshots, omitted, kept, kept_ranges, value, snapshot)
+  }
+}
+
+pub spec fn Ruling.is_obeyed(
+  self,
+  ranges: [RangeDeletion],
+  omitted: Omitted,
+  kept: [Revision],
+  kept_ranges: [RangeDeletion],
+) -> Bool {
+  (every revision: Revision { kept.has(revision) == @keeps(revision) })
+    and (every range in kept_ranges { ranges.has(range) })
+    and every position, range in ranges {
+      if @needs(position) or (range.covers(@history.key) and omitted.might_hold(@history.key)) {
+        kept_ranges.has(range)
+      }
+    }
 }
 
 // Whether its timeline is true to the key's entries, and its verdicts follow the retention rule.
