@@ -21,8 +21,9 @@ type Survivors {
 
 fn Survivors.new(plan: Plan) -> Survivors {
   var ranges = List<RangeDeletion>()
-  for position, verdict in plan.judge_ranges(_ => true) {
-    if verdict.keeps() { ranges.push(plan.ranges[position]) }
+  verdicts = plan.judge_ranges(only: none)
+  for position, judged in verdicts.by_position {
+    if judged is some(verdict) and verdict.keeps() { ranges.push(plan.ranges[position]) }
   }
 
   ranges.reverse()

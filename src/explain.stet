@@ -3,14 +3,16 @@ import ./entries { Key, Version, latest }
 import ./merge { Conflict, Found }
 import ./notation { word }
 import ./omitted { KeyRange }
-import ./plan { Plan, RangeVerdict }
+import ./plan { Plan }
+import ./range_verdicts { RangeVerdict }
 import ./ruling { Ruling }
 import ./tables { Unreadable }
 
 // Prints a line for each entry of each input, or just for those that bear on one key.
 pub fn explain<E>(plan: Plan, only: Key?, print: fn(Str) fails E | Unreadable | Conflict) {
-  verdicts = plan.judge_ranges(range => if only is some(key) { range.covers(key) } else { true })
-  for position, verdict in verdicts {
+  verdicts = plan.judge_ranges(only)
+  for position, judged in verdicts.by_position {
+    verdict = judged else continue
     entry = notation.range_line(plan.ranges[position])
     sources = plan.range_sources[position]
     print(line(verdict.keeps(), entry, plan.inputs[sources[0]].name, range_reason(verdict)))

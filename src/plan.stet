@@ -1,9 +1,10 @@
 // Applies the retention rule to the inputs of a merge. Both compact and explain get their decisions
 // here, so that they can't disagree.
 import ./coverage { Coverage }
-import ./entries { Key, RangeDeletion, Version }
+import ./entries { RangeDeletion }
 import ./merge { Conflict, Merge }
-import ./omitted { KeyRange, Omitted }
+import ./omitted { Omitted }
+import ./range_verdicts { RangeVerdicts }
 import ./ruling { Ruling }
 import ./snapshots { Snapshots }
 import ./tables { Table, Unreadable }
@@ -46,41 +47,19 @@ pub Rulings is Iterator {
   }
 }
 
-// A range deletion is kept whole if any key needs it.
-pub type RangeVerdict = over_omitted(KeyRange) | hides_value(Key, Version) | hides_nothing
+// Judges all of the range deletions, or just those that cover one key. That can take a pass over
+// the keys beneath them, since a deletion's last key may be the only one that needs it.
+pub fn Plan.judge_ranges(self, only: [u8]?) -> RangeVerdicts {
+  claim if succeeds and only is none { result.protect(@ranges, @omitted) }
 
-pub fn RangeVerdict.keeps(self) -> Bool {
-  match self {
-    :over_omitted(_) | :hides_value(_, _) => true
-    :hides_nothing => false
-  }
-}
+  var verdicts = RangeVerdicts(@ranges, @snapshots, @omitted, only)
+  if verdicts.start == verdicts.end { return verdicts }
+  start = copy verdicts.start
+  for ruling in @rulings(from: start) {
+    invariant if only is none { verdicts.protect(@ranges, @omitted) }
 
-// Returns the position and the verdict of each range deletion that's wanted. That can take a pass
-// over the keys beneath them, since a deletion's last key may be the only one that needs it.
-pub fn Plan.judge_ranges(self, is_wanted: fn(RangeDeletion) -> Bool) -> Map<Size, RangeVerdict> {
-  var verdicts = Map<Size, RangeVerdict>(), undecided = List<Size>()
-  for position, range in @ranges {
-    if not is_wanted(range) { continue }
-    if @omitted.beneath(range) is some(file) {
-      verdicts[position] = :over_omitted(file)
-    } else {
-      verdicts[position] = :hides_nothing
-
-      // Only a snapshot that's older than a deletion can keep a value beneath it.
-      if @snapshots.first_reader(0) < range.version { undecided.push(position) }
-    }
-  }
-
-  furthest = undecided.max_by(position => @ranges[position].end[..]) else return verdicts
-  for ruling in @rulings(from: @ranges[undecided[0]].start) {
-    if ruling.history.key >= @ranges[furthest].end { break }
-    for at, origin in ruling.origins {
-      (:range(position), :hides_value(value)) = (origin, ruling.verdicts[at]) else continue
-      if verdicts.get(position) is some(:hides_nothing) {
-        verdicts[position] = :hides_value(ruling.history.key, ruling.timeline[value].version)
-      }
-    }
+    if ruling.history.key >= verdicts.end { break }
+    verdicts.hear(ruling)
   }
 
   verdicts

@@ -82,6 +82,13 @@ spec fn is_found(timeline: [Event], at: Int, snapshot: Version) -> Bool {
 
 // The place of the last event that these verdicts keep, if it's a value.
 spec fn exposed_value(timeline: [Event], verdicts: [Verdict]) -> Int? {
+  claim if result is some(at) {
+    0 <= at < verdicts.size
+      and at < timeline.size
+      and verdicts[at].keeps()
+      and not timeline[at].is_deletion
+  }
+
   if verdicts.is_empty() or verdicts.size > timeline.size { return none }
   last = verdicts.size - 1
   if not verdicts[last].keeps() { return exposed_value(timeline, verdicts[..last]) }
@@ -198,4 +205,24 @@ pub proof fn kept_value_stays_hidden(
   prove is_fair(timeline, snapshots, is_omitted, verdicts[..next], verdicts[next])
   prove not is_found(timeline, next, snapshot)
   kept_value_stays_hidden(timeline, snapshots, is_omitted, verdicts, value, next + 1, snapshot)
+}
+
+// A deletion that's kept to hide a value comes after an event that some retained snapshot can't
+// see.
+pub proof fn hidden_value_has_a_reader(
+  timeline: [Event],
+  snapshots: Snapshots,
+  is_omitted: Bool,
+  verdicts: [Verdict],
+  at: Int,
+) {
+  require are_fair(timeline, snapshots, is_omitted, verdicts)
+  require verdicts.get(at) is some(:hides_value(_))
+
+  claim any earlier in 0..=at { snapshots.first_reader(0) < timeline[earlier].version }
+
+  :hides_value(value) = verdicts[at] else return
+  prove is_fair(timeline, snapshots, is_omitted, verdicts[..at], verdicts[at])
+  prove is_fair(timeline, snapshots, is_omitted, verdicts[..value], verdicts[value])
+  prove snapshots.first_reader(0) < timeline[value + 1].version
 }

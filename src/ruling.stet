@@ -78,14 +78,40 @@ pub spec fn Ruling.keeps(self, revision: Revision) -> Bool {
   }
 }
 
-// Whether the key needs the range deletion at this position.
+// Whether the range deletion at this position has to stay, to hide a value of the key that's kept.
 pub spec fn Ruling.needs(self, position: Int) -> Bool {
-  any at, origin in @origins {
-    origin is :range(each)
-      and each == position
-      and @verdicts.get(at) is some(verdict)
-      and verdict.keeps()
-  }
+  any at in 0..@origins.size { @needs_at(at, position) }
+}
+
+pub spec fn Ruling.needs_at(self, at: Int, position: Int) -> Bool {
+  @origins.get(at) is some(:range(each))
+    and each == position
+    and @verdicts.get(at) is some(:hides_value(_))
+}
+
+// A key only needs a range deletion that covers it, and is newer than some retained snapshot.
+pub proof fn Ruling.needs_only_what_hides(
+  self,
+  ranges: [RangeDeletion],
+  snapshots: Snapshots,
+  omitted: Omitted,
+  position: Int,
+) {
+  require @is_sound(ranges, snapshots, omitted) and @needs(position)
+
+  claim ranges.get(position) is some(range)
+    and range.covers(@history.key)
+    and snapshots.first_reader(0) < range.version
+
+  at = range_list(0, @origins.size).first_where(each => @needs_at(each, position)) else return
+  event_is_true(self, ranges, snapshots, omitted, at)
+  retention.hidden_value_has_a_reader(
+    @timeline,
+    snapshots,
+    omitted.might_hold(@history.key),
+    @verdicts,
+    at,
+  )
 }
 
 // A merge leaves each retained read of the key unchanged, if it writes the revisions that the

@@ -150,7 +150,9 @@ proof fn kept_event_hides(
   event_is_true(ruling, ranges, snapshots, omitted, at)
   match ruling.origins[at] {
     :point(position) => { prove ruling.keeps(ruling.history.found[position].revision) }
-    :range(position) => { prove ruling.needs(position) }
+    :range(position) => {
+      prove ruling.needs_at(at, position) or omitted.might_hold(ruling.history.key)
+    }
   }
 }
 
