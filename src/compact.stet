@@ -1,10 +1,12 @@
 // Writes what survives a merge into a new folder of tables.
 import file_trees { TreeWriter }
 import system
-import ./entries { RangeDeletion, Revision, Row }
+import ./entries { RangeDeletion, Revision, Row, Version }
 import ./listing
 import ./merge { Conflict }
 import ./plan { Plan, Rulings }
+import ./range_verdicts { RangeVerdicts }
+import ./reads { is_read }
 import ./ruling { Ruling }
 import ./splitter { Item, Splitter }
 import ./tables { Unreadable }
@@ -14,28 +16,35 @@ data Tally { kept: Int = 0, dropped: Int = 0 }
 // The entries that are kept, in order of their keys.
 type Survivors {
   rulings: Rulings,
+  verdicts: RangeVerdicts,
   ranges: List<RangeDeletion>,  // Those that are still to come, last first.
   next_row: Row? = none,
   tally: Tally,
 }
+  claim @verdicts.protect(@rulings.plan.ranges, @rulings.plan.omitted)
 
 fn Survivors.new(plan: Plan) -> Survivors {
-  var ranges = List<RangeDeletion>()
   verdicts = plan.judge_ranges(only: none)
-  for position, judged in verdicts.by_position {
-    if judged is some(verdict) and verdict.keeps() { ranges.push(plan.ranges[position]) }
-  }
-
+  var ranges = verdicts.kept(plan.ranges)
   ranges.reverse()
   dropped = plan.range_sources.sum(sources => sources.size) - ranges.size
-  Survivors { rulings: plan.rulings(), tally: Tally { kept: ranges.size, dropped }, ranges }
+  Survivors {
+    rulings: plan.rulings(),
+    verdicts,
+    tally: Tally { kept: ranges.size, dropped },
+    ranges,
+  }
 }
 
 Survivors is Iterator {
   fn next(edit self) -> Item? fails Unreadable | Conflict {
     while @next_row is none {
       ruling = @rulings.next() else break
-      @next_row = kept_row(ruling, edit @tally)
+      entry_count = ruling.history.found.size + ruling.history.repeats.size
+      row = kept_row(ruling, @rulings.plan, @verdicts)
+      @tally.kept += row.revisions.size
+      @tally.dropped += entry_count - row.revisions.size
+      if not row.revisions.is_empty() { @next_row = row }
     }
 
     if @next_row is some(row) and not (@ranges.last() is some(range) and range.start <= row.key) {
@@ -46,19 +55,58 @@ Survivors is Iterator {
   }
 }
 
-// Returns none if nothing of the key is kept.
-fn kept_row(take ruling: Ruling, edit tally: Tally) -> Row? {
-  var revisions = List<Revision>()
-  for at, origin in ruling.origins {
-    if origin is :point(position) and ruling.verdicts[at].keeps() {
-      edit revision = ruling.history.found[position].revision
-      revisions.push(Revision { version: revision.version, value: revision.value.take() })
+// Returns what's kept of a key, which may be no revisions at all.
+fn kept_row(take ruling: Ruling, plan: Plan, verdicts: RangeVerdicts) -> Row {
+  proved require ruling.is_sound(plan.ranges, plan.snapshots, plan.omitted)
+  proved require verdicts.protect(plan.ranges, plan.omitted)
+
+  // The verdicts come from an earlier pass over the files, which a proof can't tie to this one.
+  require verdicts.keep_all_for(ruling)
+
+  spec history = (old ruling).history
+  spec is_omitted = plan.omitted.might_hold(history.key)
+  claim result.key == history.key
+
+  // Each retained snapshot reads the same as before, whatever else the omitted files hold.
+  claim every snapshot: Version {
+    every others: List<Revision> {
+      every other_ranges: List<RangeDeletion> {
+        every value: Revision {
+          if plan.snapshots.retains(snapshot) and (is_omitted or others.is_empty()) {
+            is_read(
+              value,
+              result.revisions + others,
+              verdicts.kept(plan.ranges) + other_ranges,
+              history.key,
+              snapshot,
+            )
+              == is_read(
+                value,
+                history.revisions() + others,
+                plan.ranges + other_ranges,
+                history.key,
+                snapshot,
+              )
+          }
+        }
+      }
     }
+  } by {
+    (old ruling).leaves_reads_unchanged(
+      plan.ranges,
+      plan.snapshots,
+      plan.omitted,
+      result.revisions,
+      verdicts.kept(plan.ranges),
+      others,
+      other_ranges,
+      snapshot,
+      value,
+    )
   }
 
-  tally.kept += revisions.size
-  tally.dropped += ruling.history.found.size + ruling.history.repeats.size - revisions.size
-  if revisions.is_empty() { none } else { Row { key: take ruling.history.key, revisions } }
+  proof ruling.has_no_repeats(plan.ranges, plan.snapshots, plan.omitted)
+  ruling.into_row()
 }
 
 // The folder appears whole or not at all. Returns the lines of a report on it.

@@ -32,15 +32,23 @@ pub fn Plan.new(
   Plan { inputs, snapshots, omitted, ranges, range_sources }
 }
 
-pub type Rulings { plan: read Plan, merge: Merge, coverage: Coverage }
+pub type Rulings { pub readonly plan: read Plan, merge: Merge, coverage: Coverage }
+  claim @coverage.ranges == @plan.ranges
 
 // Returns a ruling for each key, from this one on.
 pub fn Plan.rulings(self, from: [u8] = []) -> Rulings {
+  claim if succeeds { identical(result.plan, self) }
+
   Rulings { plan: self, merge: Merge(@inputs, from), coverage: Coverage(@ranges) }
 }
 
 pub Rulings is Iterator {
   fn next(edit self) -> Ruling? fails Unreadable | Conflict {
+    claim identical(@plan, old @plan)
+    claim if succeeds and result is some(ruling) {
+      ruling.is_sound(@plan.ranges, @plan.snapshots, @plan.omitted)
+    }
+
     history = try @merge.next()
     @coverage.advance_to(history.key)
     Ruling(history, @coverage, @plan.snapshots, @plan.omitted)

@@ -108,6 +108,41 @@ pub fn RangeVerdicts.hear(edit self, ruling: Ruling) {
   }
 }
 
+// Returns the range deletions that survive, in their order.
+pub fn RangeVerdicts.kept(self, ranges: [RangeDeletion]) -> List<RangeDeletion> {
+  claim every range: RangeDeletion {
+    result.has(range)
+      == any position in 0..ranges.size { ranges[position] == range and @keep(position) }
+  }
+
+  var kept = List<RangeDeletion>()
+  for position, range in ranges {
+    if @keep(position) { kept.push(range) }
+  }
+
+  kept
+}
+
+pub fn RangeVerdicts.keep(self, position: Int) -> Bool {
+  @by_position.get(position) is some(some(verdict)) and verdict.keeps()
+}
+
+// Tests that the verdicts keep each range deletion that this key needs.
+pub fn RangeVerdicts.keep_all_for(self, ruling: Ruling) -> Bool {
+  claim if result {
+    every position: Size {
+      if ruling.needs(position) { @keep(position) }
+    }
+  }
+
+  for at, origin in ruling.origins {
+    (:range(position), :hides_value(_)) = (origin, ruling.verdicts[at]) else continue
+    if not @keep(position) { return false }
+  }
+
+  true
+}
+
 // Whether no range deletion that this key needs is dropped.
 pub spec fn RangeVerdicts.suit(self, ruling: Ruling) -> Bool {
   every position, verdict in @by_position {

@@ -2,7 +2,7 @@
 part ruling_lemmas
 
 import ./coverage { Coverage }
-import ./entries { RangeDeletion, Revision, Version }
+import ./entries { RangeDeletion, Revision, Row, Version }
 import ./merge { Found, History }
 import ./omitted { Omitted }
 import ./reads { is_hidden, is_read }
@@ -69,13 +69,69 @@ fn timeline_of(
   (timeline, origins)
 }
 
-pub spec fn Ruling.keeps(self, revision: Revision) -> Bool {
-  any at, origin in @origins {
-    origin is :point(position)
-      and @history.found.get(position)?.revision == revision
-      and @verdicts.get(at) is some(verdict)
-      and verdict.keeps()
+// Returns the key, and those of its revisions that are kept.
+pub fn Ruling.into_row(take self) -> Row {
+  proved require @has_each_once()
+
+  claim result.key == old @history.key
+  claim every revision: Revision { result.revisions.has(revision) == (old self).keeps(revision) }
+
+  spec whole = self
+  var revisions = List<Revision>()
+  for at, origin in @origins {
+    invariant @history.key == whole.history.key and @history.found.size == whole.history.found.size
+    invariant every later in at..@origins.size {
+      if @origins[later] is :point(position) {
+        @history.found.get(position) == whole.history.found.get(position)
+      }
+    }
+
+    invariant every revision: Revision {
+      revisions.has(revision) == any earlier in 0..at { whole.keeps_at(earlier, revision) }
+    }
+
+    if origin is :point(position) and @verdicts[at].keeps() {
+      edit revision = @history.found[position].revision
+      revisions.push(Revision { version: revision.version, value: revision.value.take() })
+    }
   }
+
+  Row { key: take @history.key, revisions }
+}
+
+// Whether no revision is in the timeline twice.
+pub spec fn Ruling.has_each_once(self) -> Bool {
+  every i in 0..@origins.size {
+    every j in i + 1..@origins.size { @origins[i] is :range(_) or @origins[i] != @origins[j] }
+  }
+}
+
+pub proof fn Ruling.has_no_repeats(
+  self,
+  ranges: [RangeDeletion],
+  snapshots: Snapshots,
+  omitted: Omitted,
+) {
+  require @is_sound(ranges, snapshots, omitted)
+
+  claim @has_each_once()
+
+  prove every i in 0..@origins.size {
+    every j in i + 1..@origins.size { @origins[i] is :range(_) or @origins[i] != @origins[j] }
+  } by {
+    event_is_true(self, ranges, snapshots, omitted, i)
+  }
+}
+
+pub spec fn Ruling.keeps(self, revision: Revision) -> Bool {
+  any at in 0..@origins.size { @keeps_at(at, revision) }
+}
+
+spec fn Ruling.keeps_at(self, at: Int, revision: Revision) -> Bool {
+  @origins.get(at) is some(:point(position))
+    and @history.found.get(position)?.revision == revision
+    and @verdicts.get(at) is some(verdict)
+    and verdict.keeps()
 }
 
 // Whether the range deletion at this position has to stay, to hide a value of the key that's kept.
