@@ -72,10 +72,48 @@ fn Merge.take_head(edit self, edit found: List<Found>) -> Key {
   key
 }
 
+spec fn holds(found: [Found], revision: Revision) -> Bool {
+  any each in found { each.revision == revision }
+}
+
+spec fn disagree(found: [Found]) -> Bool {
+  any a in found {
+    any b in found {
+      a.revision.version == b.revision.version and a.revision != b.revision
+    }
+  }
+}
+
 fn Merge.combine(self, take key: Key, take found: List<Found>) -> History {
+  claim fails == disagree(old found)
+  claim if succeeds { result.key == old key and result.is_ascending() }
+
+  // No revision is lost or made up, in whatever order the inputs were given.
+  claim if succeeds {
+    every revision: Revision { holds(result.found, revision) == holds(old found, revision) }
+  }
+
+  claim if succeeds { result.found.size + result.repeats.size == (old found).size }
+
   found.sort_by(each => each.revision.version)
+  spec all = found
   var history = History { key, found: [] }
-  for each in take found {
+  for at, each in take found {
+    invariant history.key == old key and history.found.size + history.repeats.size == at
+    invariant every revision: Revision {
+      holds(history.found, revision) == holds(all[..at], revision)
+    }
+
+    invariant every i in 0..history.found.size {
+      every j in i + 1..history.found.size {
+        history.found[i].revision.version < history.found[j].revision.version
+      }
+    }
+
+    invariant every kept in history.found {
+      every later in at..all.size { kept.revision.version <= all[later].revision.version }
+    }
+
     version = each.revision.version
     if history.found.last() is some(first) and first.revision.version == version {
       if first.revision != each.revision {

@@ -22,8 +22,16 @@ pub fn Plan.new(
   take snapshots: Snapshots,
   take omitted: Omitted,
 ) -> Plan {
+  claim every range: RangeDeletion {
+    result.ranges.has(range) == any input in old inputs { input.directory.ranges.has(range) }
+  }
+
   var holders = Map<RangeDeletion, List<Size>>()
   for source, input in inputs {
+    invariant every range: RangeDeletion {
+      holders.has(range) == any earlier in inputs[..source] { earlier.directory.ranges.has(range) }
+    }
+
     for range in input.directory.ranges { holders.get_or_insert(range, []).push(source) }
   }
 
