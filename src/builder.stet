@@ -43,6 +43,10 @@ pub fn Builder.take_output(edit self) -> List<u8> { replace(edit @output, []) }
 
 // The range deletions may be in any order, and may repeat.
 pub fn Builder.finish(take self, take ranges: List<RangeDeletion>) -> Finished {
+  claim every range: RangeDeletion {
+    result.directory.ranges.has(range) == (old ranges).has(range)
+  }
+
   if not @block.is_empty() { @finish_block() }
   ranges.sort()
   ranges.dedup()

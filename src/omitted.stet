@@ -27,6 +27,7 @@ pub spec fn Omitted.might_hold(self, key: [u8]) -> Bool { any_holds(@ranges, key
 
 pub fn Omitted.new(given: [KeyRange]) -> Omitted {
   claim every key: Key { result.might_hold(key) == any_holds(given, key) }
+  claim every range in result.ranges { given.has(range) }
 
   by_first = given.sorted_by(range => range.first[..])
   var ranges = List<KeyRange>()
@@ -48,6 +49,7 @@ pub fn Omitted.new(given: [KeyRange]) -> Omitted {
 // Returns an omitted range that has this key.
 pub fn Omitted.holding(self, key: [u8]) -> read KeyRange? {
   claim (result is not none) == @might_hold(key)
+  claim if result is some(range) { @ranges.has(range) and range.first <= key <= range.last }
 
   range = try @first_reaching(key)
   if range.first <= key { range } else { none }
@@ -57,6 +59,10 @@ pub fn Omitted.holding(self, key: [u8]) -> read KeyRange? {
 pub fn Omitted.beneath(self, deletion: RangeDeletion) -> read KeyRange? {
   claim if result is none {
     every key: Key { not (deletion.covers(key) and @might_hold(key)) }
+  }
+
+  claim if result is some(range) {
+    @ranges.has(range) and range.first < deletion.end and deletion.start <= range.last
   }
 
   range = try @first_reaching(deletion.start)

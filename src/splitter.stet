@@ -1,7 +1,7 @@
 // Divides what survives a merge into tables of about one size, whose ranges of keys don't overlap.
 import leb128
 import ./builder { Builder, Finished }
-import ./entries { Key, RangeDeletion, Row }
+import ./entries { Key, RangeDeletion, Row, Version }
 
 pub type Item = row(Row) | range(RangeDeletion)
 
@@ -46,6 +46,8 @@ pub fn Splitter.should_cut_at(edit self, key: [u8]) -> Bool {
 pub fn Splitter.add(edit self, take item: Item) {
   require if @last_key is some(last) { last <= item.key() }
 
+  claim @ranges == if old item is :range(range) { old @ranges + [range] } else { old @ranges }
+
   @last_key = item.key()
   match take item {
     // allow(slow-guard): one comparison of keys confirms that they ascend.
@@ -61,9 +63,27 @@ pub fn Splitter.take_output(edit self) -> List<u8> { @builder.take_output() }
 pub fn Splitter.finish_table(edit self, next_key: [u8]?) -> Finished {
   require if next_key is some(key) { @last_key is some(last) and last < key }
 
+  // Each key keeps all of its range deletions, and they're all in that key's table.
+  claim every key: Key {
+    every version: Version {
+      was_deleted = deletes(old @ranges, key, version)
+      deletes(result.directory.ranges, key, version) == (was_deleted and is_before(key, next_key))
+        and deletes(@ranges, key, version) == (was_deleted and not is_before(key, next_key))
+    }
+  }
+
   current = replace(edit self, Splitter { target_size: @target_size, last_key: next_key })
   var ranges = List<RangeDeletion>()
-  for range in take current.ranges {
+  spec all = current.ranges
+  for at, range in take current.ranges {
+    invariant every key: Key {
+      every version: Version {
+        was_deleted = deletes(all[..at], key, version)
+        deletes(ranges, key, version) == (was_deleted and is_before(key, next_key))
+          and deletes(@ranges, key, version) == (was_deleted and not is_before(key, next_key))
+      }
+    }
+
     if next_key is some(key) and key < range.end {
       (below, above) = range.split_at(key)
       ranges.push(below)
@@ -75,6 +95,14 @@ pub fn Splitter.finish_table(edit self, next_key: [u8]?) -> Finished {
 
   @inherited_size = @ranges_size
   current.builder.finish(ranges)
+}
+
+spec fn deletes(ranges: [RangeDeletion], key: [u8], version: Version) -> Bool {
+  any range in ranges { range.covers(key) and range.version == version }
+}
+
+spec fn is_before(key: [u8], cut: [u8]?) -> Bool {
+  if cut is some(first) { key < first } else { true }
 }
 
 fn Splitter.add_range(edit self, take range: RangeDeletion) {
