@@ -101,6 +101,20 @@ fn pack(source: cli.FileOrDash, out: Path) {
 
 fn open_table(file: cli.File) -> Table { Table.open(file.path(), file.text()) }
 
+// Saving a folder removes what a killed merge into the same name left behind, so an input mustn't
+// be in there. Names can be spelled in several ways, so this refuses the leftovers of any merge.
+fn refuse_leftover(file: cli.File) {
+  place = io.real_path(file.path()) catch e {
+    if e.reason is :missing { return }  // It's open, but has no name left to remove.
+    fail Failure { exit_code: bad_input, message: e.unquoted() }
+  }
+
+  if place.contains("/.partial-tree-of-") {
+    message = "{file.text()}: it's in the folder of an unfinished merge, so move it out first"
+    fail Failure { exit_code: bad_input, message }
+  }
+}
+
 fn open_plan(files: Files, snapshots: [Version], omitted: [OmittedRange]) -> Plan {
   ranges = omitted.map(((first, last)) => KeyRange { first: first.bytes, last: last.bytes })
   Plan(files.map(open_table), Snapshots(snapshots), Omitted(ranges))
@@ -112,6 +126,7 @@ fn run(command: Command) {
   match command {
     :compact(files, options) => {
       planned = open_plan(files, options.snapshots, options.omitted)
+      for file in files { refuse_leftover(file) }
       for line in compact.compact(planned, options.target_size.bytes, options.out.path()) {
         print_line(line)
       }

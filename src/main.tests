@@ -423,3 +423,14 @@ test "a full disk is reported, and leaves nothing behind" with scenarios {
     expect disk_files() == before
   })
 }
+
+test "a table that a killed merge left behind is refused, and not removed" with scenarios {
+  leftover = ".partial-tree-of-merged/.partial-tree-1/000001.sst"
+  with_tables([("t", "put b 1 y"), (leftover, "put a 1 x")], () => {
+    before = disk_files()
+    expect run_command("compact t {leftover} -o merged")
+      == refusal(2, "{leftover}: it's in the folder of an unfinished merge, so move it out first")
+    expect disk_files() == before
+    expect output_of("dump {leftover}") == ["put a 1 x"]
+  })
+}

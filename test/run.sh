@@ -36,6 +36,21 @@ expect_text out 'drop put apple 3'
 expect_exit 3 "$PROGRAM" compact old.sst new.sst --out old.sst
 cat old.sst new.sst | cmp - inputs
 
+# An input in a killed merge's folder is refused, even by way of a link. Other links and names work.
+mkdir .partial-tree-of-again
+cp old.sst .partial-tree-of-again/000001.sst
+ln -s .partial-tree-of-again/000001.sst salvaged.sst
+expect_exit 2 "$PROGRAM" compact salvaged.sst --out again
+expect_text err 'unfinished merge'
+ln -s old.sst linked.sst
+expect_exit 0 "$PROGRAM" compact linked.sst --out from_link
+expect_exit 0 "$PROGRAM" compact /dev/stdin --out from_stdin < old.sst
+cp old.sst unlinked.sst
+(rm unlinked.sst && expect_exit 0 "$PROGRAM" compact /dev/stdin --out from_unlinked) < unlinked.sst
+if mkdir "$(printf 'caf\351')" 2> /dev/null; then  # Some disks only take UTF-8.
+  (cd caf* && cp ../old.sst t.sst && expect_exit 0 "$PROGRAM" compact t.sst --out merged)
+fi
+
 expect_exit 2 "$PROGRAM" dump missing
 expect_text err 'no such file or folder'
 
