@@ -52,3 +52,17 @@ test "a block has to be the one that its index entry describes" {
   expect IndexEntry { ..good, first: [] }.decode_block(block) fails :wrong_index
   expect IndexEntry { ..good, last: "b".bytes }.decode_block(block) fails :wrong_index
 }
+
+test "impossible fields are refused, even under a good checksum" {
+  body: List<u8> = match each(0..4) {
+    0 => [0, 1, 'a', 1, 'a', 1]  // The range is empty.
+    1 => [0, 1, 'b', 1, 'a', 1]  // It's backward.
+    2 => [0, 1, 'a', 1, 'b']     // It has no version.
+    else => [1, 0, 7, 0]         // The index is cut short.
+  }
+
+  expect decode(body, Footer {
+    directory_offset: 0,
+    checksum: crc.crc32c(0, body),
+  }) fails :malformed
+}

@@ -167,6 +167,23 @@ test "compact writes what's kept, and splits range deletions between tables" wit
   })
 }
 
+test "an empty value isn't a deletion, and keys are ordered as unsigned bytes" with scenarios {
+  older = "put %00 1 x\nput %00 2 \"\"\nput %7F 1 x\nput %80 1 x\nput %FF 1 x"
+  with_tables([("older", older), ("newer", "delete-range %7F %FF 3\ndelete %FF%FF 3")], () => {
+    _ = output_of("compact older newer -o merged --omit %FF%00 %FF%FF")
+    expect output_of("dump merged/000001.sst") == [`put %00 2 ""`, "put %FF 1 x", "delete %FF%FF 3"]
+  })
+}
+
+test "a target size is at least a byte, in units of 1,024" with scenarios {
+  with_tables([("t", "put a 1 {"x".repeat(990)}\nput b 1 x")], () => {
+    expect run_command("compact t -o merged -t {each("0", "0K", "x")}").exit_code == 2
+    expect output_of("compact t -o two -t 1000").last()
+      == "kept 2 entries in 2 tables, and dropped 0"
+    expect output_of("compact t -o one -t 1K").last() == "kept 2 entries in 1 table, and dropped 0"
+  })
+}
+
 test "if nothing survives, the folder is empty" with scenarios {
   with_tables([("t", "put a 1 x\ndelete-range a b 2")], () => {
     expect output_of("compact t -o merged") == ["kept 0 entries in 0 tables, and dropped 2"]
@@ -199,11 +216,13 @@ fn Trial.might_be_left_out(self, key: Str) -> Bool {
   @evidence.omitted.any(((first, last)) => first <= key <= last)
 }
 
+fn packed(facts: [Fact]) -> List<u8> { listing.pack(facts.map(fact => fact.line()).join("\n")) }
+
 fn run_trial(writes: [Write], stamps: [Stamp], scale: Scale, target_size: Int) -> Trial {
   var files = List<(Text, List<Fact>)>(), arguments = List<Text>()
   for home in Home.all[..3] {
     facts = model.facts_in(writes, home, scale)
-    write_file(home.name, listing.pack(facts.map(fact => fact.line()).join("\n")))
+    write_file(home.name, packed(facts))
     files.push((home.name, facts))
     arguments.push(home.name)
   }
@@ -311,6 +330,18 @@ fn Trial.expect_order_is_ignored(self) {
   }
 }
 
+fn Trial.expect_tables_in_order(self) {
+  numbers = model.keys.filter_map(key => {
+    @outputs.find_where(facts => facts.any(fact => fact.bears_on(key)))
+  })
+
+  expect numbers.is_sorted() and Set.of(numbers).size == @outputs.size
+}
+
+fn Trial.expect_inputs_unchanged(self) {
+  for (file, facts) in @evidence.files { expect read_file_bytes(file) == packed(facts) }
+}
+
 fn Trial.expect_every_rule(self) {
   for key in model.keys {
     @expect_same_reads(key)
@@ -323,6 +354,8 @@ fn Trial.expect_every_rule(self) {
   @expect_nothing_useless()
   @expect_true_explanation()
   @expect_order_is_ignored()
+  @expect_tables_in_order()
+  @expect_inputs_unchanged()
 }
 
 test "a merge keeps every rule, by a model's account" (
@@ -411,6 +444,33 @@ test "damage or a conflict that's found late leaves nothing behind" with scenari
       == refusal(2, "damaged: it's damaged: a checksum doesn't match")
     expect run_command("compact large rival -o merged -t 1")
       == refusal(2, "large and rival disagree about version 1 of key8")
+    expect disk_files() == before
+  })
+}
+
+test "damage stops a merge, even in a block that has nothing to keep" with scenarios {
+  large = List.filled_by(9, i => "put key{i} 1 {"x".repeat(6000)}").join("\n")
+  with_tables([("large", large), ("eraser", "delete-range a z 5")], () => {
+    var bytes = read_file_bytes("large") else panic("it was just written")
+    bytes[each(9_000, 27_000, 45_000)] = 'y'
+    write_file("large", bytes)
+    before = disk_files()
+    expect run_command("compact eraser large -o merged {each("", "-s 3", "--omit a z")}")
+      == refusal(2, "large: it's damaged: a checksum doesn't match")
+    expect disk_files() == before
+  })
+}
+
+test "a conflict stops a merge, even about a version that would be dropped" with scenarios {
+  tables = [
+    ("t", "put a 1 x\nput a 2 y"),
+    ("u", "put a 1 x\ndelete-range a b 3"),
+    ("v", each("put a 1 z", `put a 1 ""`, "delete a 1")),
+  ]
+  with_tables(tables, () => {
+    before = disk_files()
+    expect run_command("compact t u v -o merged")
+      == refusal(2, "t and v disagree about version 1 of a")
     expect disk_files() == before
   })
 }

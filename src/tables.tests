@@ -56,3 +56,10 @@ test "any flipped bit, and any cut, is noticed" {
     }
   }
 }
+
+test "a table that's cut or rewritten after it's opened is noticed" {
+  opened = open_bytes(encode([put_row("a", 1, "x")]))
+  file = io.open_to_write("t")
+  if each(true, false) { file.resize(3) } else { file.write_at(0, encode([put_row("a", 1, "y")])) }
+  expect opened.scan() fails Unreadable { .. }
+}
