@@ -216,6 +216,41 @@ pub proof fn Ruling.leaves_reads_unchanged(
   }
 }
 
+// Every deletion over an omitted file is kept, and no value is kept without a reader.
+pub proof fn Ruling.keeps_what_it_should(
+  self,
+  ranges: [RangeDeletion],
+  snapshots: Snapshots,
+  omitted: Omitted,
+  revision: Revision,
+) {
+  spec all = @history.revisions()
+
+  require @is_sound(ranges, snapshots, omitted)
+
+  claim if all.has(revision) and revision.value is none and omitted.might_hold(@history.key) {
+    @keeps(revision)
+  }
+
+  claim if @keeps(revision) and revision.value is not none {
+    any snapshot: Version {
+      snapshots.retains(snapshot) and is_read(revision, all, ranges, @history.key, snapshot)
+    }
+  }
+
+  if @history.found.find_where(each => each.revision == revision) is some(position) {
+    event_is_true(self, ranges, snapshots, omitted, place_of(self, position))
+  }
+
+  at = range_list(0, @origins.size).first_where(each => @keeps_at(each, revision)) else return
+  event_is_true(self, ranges, snapshots, omitted, at)
+  if @verdicts[at] is :read_by(snapshot) {
+    next_event_hides(self, ranges, snapshots, omitted, at, snapshot)
+    prove is_read(revision, all, ranges, @history.key, snapshot)
+  }
+}
+
+// Whether these are the entries that a merge may write for the key.
 pub spec fn Ruling.is_obeyed(
   self,
   ranges: [RangeDeletion],
