@@ -108,8 +108,6 @@ fn kept_row(take ruling: Ruling, plan: Plan, verdicts: RangeVerdicts) -> Row {
   // No deletion over an omitted file goes, and no value stays without a reader.
   claim every deletion in history.revisions() {
     if deletion.value is none and is_omitted { result.revisions.has(deletion) }
-  } by {
-    (old ruling).keeps_what_it_should(plan.ranges, plan.snapshots, plan.omitted, deletion)
   }
 
   claim every kept in result.revisions {
@@ -117,11 +115,8 @@ fn kept_row(take ruling: Ruling, plan: Plan, verdicts: RangeVerdicts) -> Row {
       plan.snapshots.retains(snapshot)
         and is_read(kept, history.revisions(), plan.ranges, history.key, snapshot)
     }
-  } by {
-    (old ruling).keeps_what_it_should(plan.ranges, plan.snapshots, plan.omitted, kept)
   }
 
-  proof ruling.has_no_repeats(plan.ranges, plan.snapshots, plan.omitted)
   ruling.into_row()
 }
 

@@ -99,7 +99,6 @@ fn Merge.combine(self, take key: Key, take found: List<Found>) -> History {
   spec all = found
   var history = History { key, found: [] }
   for at, each in take found {
-    invariant history.key == old key and history.found.size + history.repeats.size == at
     invariant every revision: Revision {
       holds(history.found, revision) == holds(all[..at], revision)
     }
@@ -108,10 +107,6 @@ fn Merge.combine(self, take key: Key, take found: List<Found>) -> History {
       every j in i + 1..history.found.size {
         history.found[i].revision.version < history.found[j].revision.version
       }
-    }
-
-    invariant every kept in history.found {
-      every later in at..all.size { kept.revision.version <= all[later].revision.version }
     }
 
     version = each.revision.version

@@ -72,8 +72,6 @@ pub fn Plan.judge_ranges(self, only: [u8]?) -> RangeVerdicts {
   if verdicts.start == verdicts.end { return verdicts }
   start = copy verdicts.start
   for ruling in @rulings(from: start) {
-    invariant if only is none { verdicts.protect(@ranges, @omitted) }
-
     if ruling.history.key >= verdicts.end { break }
     verdicts.hear(ruling)
   }

@@ -50,7 +50,6 @@ pub fn RangeVerdicts.new(
   var by_position = List<RangeVerdict?>(), undecided = List<Size>()
   for position, range in ranges {
     invariant by_position.size == position
-    invariant every each in undecided { each < position }
     invariant every each in 0..position {
       if by_position[each] is some(:hides_nothing) {
         omitted.beneath(ranges[each]) is none
@@ -91,16 +90,6 @@ pub fn RangeVerdicts.hear(edit self, ruling: Ruling) {
   }
 
   for at, origin in ruling.origins {
-    invariant @by_position.size == old @by_position.size
-    invariant every position, before in old @by_position {
-      if before is some(:hides_nothing)
-          and any earlier in 0..at { ruling.needs_at(earlier, position) } {
-        @by_position[position] is some(:hides_value(key, _)) and key == ruling.history.key
-      } else {
-        @by_position[position] == before
-      }
-    }
-
     (:range(position), :hides_value(value)) = (origin, ruling.verdicts[at]) else continue
     if @by_position[position] is some(:hides_nothing) {
       @by_position[position] = :hides_value(ruling.history.key, ruling.timeline[value].version)

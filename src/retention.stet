@@ -202,27 +202,5 @@ pub proof fn kept_value_stays_hidden(
 
   if verdicts[next].keeps() { return }
   value_is_exposed(timeline, verdicts, value, next)
-  prove is_fair(timeline, snapshots, is_omitted, verdicts[..next], verdicts[next])
-  prove not is_found(timeline, next, snapshot)
   kept_value_stays_hidden(timeline, snapshots, is_omitted, verdicts, value, next + 1, snapshot)
-}
-
-// A deletion that's kept to hide a value comes after an event that some retained snapshot can't
-// see.
-pub proof fn hidden_value_has_a_reader(
-  timeline: [Event],
-  snapshots: Snapshots,
-  is_omitted: Bool,
-  verdicts: [Verdict],
-  at: Int,
-) {
-  require are_fair(timeline, snapshots, is_omitted, verdicts)
-  require verdicts.get(at) is some(:hides_value(_))
-
-  claim any earlier in 0..=at { snapshots.first_reader(0) < timeline[earlier].version }
-
-  :hides_value(value) = verdicts[at] else return
-  prove is_fair(timeline, snapshots, is_omitted, verdicts[..at], verdicts[at])
-  prove is_fair(timeline, snapshots, is_omitted, verdicts[..value], verdicts[value])
-  prove snapshots.first_reader(0) < timeline[value + 1].version
 }

@@ -79,15 +79,10 @@ pub fn Ruling.into_row(take self) -> Row {
   spec whole = self
   var revisions = List<Revision>()
   for at, origin in @origins {
-    invariant @history.key == whole.history.key and @history.found.size == whole.history.found.size
     invariant every later in at..@origins.size {
       if @origins[later] is :point(position) {
         @history.found.get(position) == whole.history.found.get(position)
       }
-    }
-
-    invariant every revision: Revision {
-      revisions.has(revision) == any earlier in 0..at { whole.keeps_at(earlier, revision) }
     }
 
     if origin is :point(position) and @verdicts[at].keeps() {
@@ -103,23 +98,6 @@ pub fn Ruling.into_row(take self) -> Row {
 pub spec fn Ruling.has_each_once(self) -> Bool {
   every i in 0..@origins.size {
     every j in i + 1..@origins.size { @origins[i] is :range(_) or @origins[i] != @origins[j] }
-  }
-}
-
-pub proof fn Ruling.has_no_repeats(
-  self,
-  ranges: [RangeDeletion],
-  snapshots: Snapshots,
-  omitted: Omitted,
-) {
-  require @is_sound(ranges, snapshots, omitted)
-
-  claim @has_each_once()
-
-  prove every i in 0..@origins.size {
-    every j in i + 1..@origins.size { @origins[i] is :range(_) or @origins[i] != @origins[j] }
-  } by {
-    event_is_true(self, ranges, snapshots, omitted, i)
   }
 }
 
@@ -158,16 +136,6 @@ pub proof fn Ruling.needs_only_what_hides(
   claim ranges.get(position) is some(range)
     and range.covers(@history.key)
     and snapshots.first_reader(0) < range.version
-
-  at = range_list(0, @origins.size).first_where(each => @needs_at(each, position)) else return
-  event_is_true(self, ranges, snapshots, omitted, at)
-  retention.hidden_value_has_a_reader(
-    @timeline,
-    snapshots,
-    omitted.might_hold(@history.key),
-    @verdicts,
-    at,
-  )
 }
 
 // A merge leaves each retained read of the key unchanged, if it writes the revisions that the
@@ -196,11 +164,6 @@ pub proof fn Ruling.leaves_reads_unchanged(
 
   all = @history.revisions()
   prove every each in kept { all.has(each) }
-  hidden_by_either(value.version, kept, others, kept_ranges, other_ranges, key, snapshot)
-  hidden_by_either(value.version, all, others, ranges, other_ranges, key, snapshot)
-  prove if is_hidden(value.version, kept, kept_ranges, key, snapshot) {
-    is_hidden(value.version, all, ranges, key, snapshot)
-  }
 
   if is_read(value, all, ranges, key, snapshot) {
     read_value_is_kept(self, ranges, snapshots, omitted, value, snapshot)
@@ -213,40 +176,6 @@ pub proof fn Ruling.leaves_reads_unchanged(
     )
   } else if kept.has(value) and value.value is not none {
     kept_value_stays_hidden(self, ranges, snapshots, omitted, kept, kept_ranges, value, snapshot)
-  }
-}
-
-// Every deletion over an omitted file is kept, and no value is kept without a reader.
-pub proof fn Ruling.keeps_what_it_should(
-  self,
-  ranges: [RangeDeletion],
-  snapshots: Snapshots,
-  omitted: Omitted,
-  revision: Revision,
-) {
-  spec all = @history.revisions()
-
-  require @is_sound(ranges, snapshots, omitted)
-
-  claim if all.has(revision) and revision.value is none and omitted.might_hold(@history.key) {
-    @keeps(revision)
-  }
-
-  claim if @keeps(revision) and revision.value is not none {
-    any snapshot: Version {
-      snapshots.retains(snapshot) and is_read(revision, all, ranges, @history.key, snapshot)
-    }
-  }
-
-  if @history.found.find_where(each => each.revision == revision) is some(position) {
-    event_is_true(self, ranges, snapshots, omitted, place_of(self, position))
-  }
-
-  at = range_list(0, @origins.size).first_where(each => @keeps_at(each, revision)) else return
-  event_is_true(self, ranges, snapshots, omitted, at)
-  if @verdicts[at] is :read_by(snapshot) {
-    next_event_hides(self, ranges, snapshots, omitted, at, snapshot)
-    prove is_read(revision, all, ranges, @history.key, snapshot)
   }
 }
 

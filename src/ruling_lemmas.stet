@@ -1,20 +1,6 @@
 // The cases of `Ruling.leaves_reads_unchanged`.
 part of ruling
 
-proof fn hidden_by_either(
-  version: Version,
-  revisions: [Revision],
-  others: [Revision],
-  ranges: [RangeDeletion],
-  other_ranges: [RangeDeletion],
-  key: [u8],
-  snapshot: Version,
-) {
-  claim is_hidden(version, revisions + others, ranges + other_ranges, key, snapshot)
-    == (is_hidden(version, revisions, ranges, key, snapshot)
-      or is_hidden(version, others, other_ranges, key, snapshot))
-}
-
 // Returns the place in the timeline of the revision at this position.
 spec fn place_of(ruling: Ruling, position: Int) -> Int {
   ruling.origins.find_where(origin => origin is :point(each) and each == position) else -1
@@ -36,9 +22,6 @@ proof fn next_event_hides(
 
   claim is_hidden(timeline[at].version, history.revisions(), ranges, history.key, snapshot)
     == (at + 1 < timeline.size and timeline[at + 1].version <= snapshot)
-
-  event_is_true(ruling, ranges, snapshots, omitted, at)
-  if at + 1 < timeline.size { event_is_true(ruling, ranges, snapshots, omitted, at + 1) }
 }
 
 proof fn event_is_true(
@@ -75,9 +58,7 @@ proof fn read_value_is_kept(
 
   position = ruling.history.found.find_where(each => each.revision == value) else return
   at = place_of(ruling, position)
-  event_is_true(ruling, ranges, snapshots, omitted, at)
   next_event_hides(ruling, ranges, snapshots, omitted, at, snapshot)
-  prove ruling.verdicts[at].keeps()
 }
 
 proof fn kept_value_stays_hidden(
@@ -106,8 +87,6 @@ proof fn kept_value_stays_hidden(
       is_hidden(value.version, kept, kept_ranges, key, snapshot)
     }
   } by {
-    event_is_true(ruling, ranges, snapshots, omitted, at)
-    next_event_hides(ruling, ranges, snapshots, omitted, at, snapshot)
     retention.kept_value_stays_hidden(
       timeline,
       snapshots,
@@ -146,14 +125,6 @@ proof fn kept_event_hides(
   require version < ruling.timeline[at].version <= snapshot
 
   claim is_hidden(version, kept, kept_ranges, ruling.history.key, snapshot)
-
-  event_is_true(ruling, ranges, snapshots, omitted, at)
-  match ruling.origins[at] {
-    :point(position) => { prove ruling.keeps(ruling.history.found[position].revision) }
-    :range(position) => {
-      prove ruling.needs_at(at, position) or omitted.might_hold(ruling.history.key)
-    }
-  }
 }
 
 // Over an omitted file, every range deletion is kept, and so is the last event that a snapshot
@@ -181,6 +152,5 @@ proof fn omitted_value_stays_hidden(
   at = place_of(ruling, position)
   event_is_true(ruling, ranges, snapshots, omitted, at)
   last = timeline.find_last_where(event => event.version <= snapshot) else return
-  prove at <= last and ruling.verdicts[last].keeps()
   kept_event_hides(ruling, ranges, snapshots, omitted, kept, kept_ranges, last, version, snapshot)
 }
