@@ -10,6 +10,14 @@ fn encode(rows: [Row]) -> List<u8> {
   block
 }
 
+// A block ends with the row that fills it, as FORMAT.md says, and the rest go into further blocks.
+fn expect_read_back(rows: [Row]) {
+  var count = 0
+  while count < rows.size and encode(rows[..count]).size < full_size { count += 1 }
+  expect decode(encode(rows[..count])) == rows[..count]
+  if count < rows.size { expect_read_back(rows[count..]) }
+}
+
 test "the layout, worked by hand" {
   rows = [
     put_row("ab", 300, "x"),
@@ -23,9 +31,10 @@ test "the layout, worked by hand" {
   expect decode(block) == rows
 }
 
-test "rows read back" (points: List<(Key, Revision)>) {
-  rows = rows_of(points)
-  expect decode(encode(rows)) == rows
+test "rows read back" (points: List<(Key, Revision)>) { expect_read_back(rows_of(points)) }
+
+test "so do rows that take more than one block" {
+  expect_read_back(["a", "b", "c", "d"].map(key => put_row(key, 1, List.filled(9000, u8(0)))))
 }
 
 test "keys and versions have to ascend" {
