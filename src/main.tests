@@ -1,7 +1,8 @@
 // These tests run the real main on a simulated machine.
 import random
 import server/scenarios {
-  CommandResult, check_all_or_nothing, check_concurrent, read_file_bytes, run_command, write_file,
+  CommandResult, check_all_or_nothing, check_concurrent, read_file_bytes, run_command,
+  start_command, write_file,
 }
 
 import ./model { Fact, Home, Scale, Stamp, Write }
@@ -492,5 +493,43 @@ test "a table that a killed merge left behind is refused, and not removed" with 
       == refusal(2, "{leftover}: it's in the folder of an unfinished merge, so move it out first")
     expect disk_files() == before
     expect output_of("dump {leftover}") == ["put a 1 x"]
+  })
+}
+
+// Kills a command as it saves, and returns the path of a table that it leaves behind. So these
+// tests don't depend on what the library calls its unfinished files.
+fn leftover_of(arguments: Str) -> Text {
+  before = disk_files()
+  scenarios.set_disk_fault(:slow(1s))
+  process = start_command(arguments)
+  scenarios.wait_for(1m, () => new_table(before) is not none)
+  process.signal(:kill)
+  scenarios.set_disk_fault(:ok)
+  new_table(before) else panic("it was there before the kill")
+}
+
+fn new_table(before: Map<Text, List<u8>>) -> Text? {
+  files = disk_files()
+  try files.keys().first_where(path => not before.has(path) and files[path].ends_with("SSTABLE1"))
+}
+
+test "whatever a killed merge was to be called, its tables can't be inputs" with scenarios {
+  name = "m".repeat(each(1, 230, 240, 255))
+  with_tables(orchard, () => {
+    leftover = leftover_of("compact old new -o {name} -t 1")
+    before = disk_files()
+    expect run_command("compact {leftover} -o {name}").exit_code == 2
+    expect disk_files() == before
+  })
+}
+
+test "a listing can't be the file that a killed pack left behind" with scenarios {
+  with_tables([], () => {
+    write_file("listing", "put a 1 x")
+    leftover = leftover_of("pack listing -o t")
+    write_file(leftover, "put b 1 y")
+    before = disk_files()
+    expect run_command("pack {leftover} -o t").exit_code == 2
+    expect disk_files() == before
   })
 }
