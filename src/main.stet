@@ -92,6 +92,7 @@ fn pack(source: cli.FileOrDash, out: Path) {
     fail Failure { exit_code: bad_input, message: e.unquoted() }
   }
 
+  if source.file() is some(file) { refuse_leftover(file) }
   bytes = listing.pack(text) catch e {
     fail Failure { exit_code: bad_input, message: "{source.text()}:{e.line_number}: {e.message}" }
   }
@@ -101,16 +102,16 @@ fn pack(source: cli.FileOrDash, out: Path) {
 
 fn open_table(file: cli.File) -> Table { Table.open(file.path(), file.text()) }
 
-// Saving a folder removes what a killed merge into the same name left behind, so an input mustn't
-// be in there. Names can be spelled in several ways, so this refuses the leftovers of any merge.
+// Saving removes what a killed save of the same name left behind, so an input mustn't be part of
+// that. Names can be spelled in several ways, so this refuses the leftovers of any save.
 fn refuse_leftover(file: cli.File) {
   place = io.real_path(file.path()) catch e {
     if e.reason is :missing { return }  // It's open, but has no name left to remove.
     fail Failure { exit_code: bad_input, message: e.unquoted() }
   }
 
-  if place.contains("/.partial-tree-of-") {
-    message = "{file.text()}: it's in the folder of an unfinished merge, so move it out first"
+  if place.split('/').any(name => file_trees.is_unfinished(name)) {
+    message = "{file.text()}: it was left by an unfinished merge or pack, so move it first"
     fail Failure { exit_code: bad_input, message }
   }
 }

@@ -490,7 +490,7 @@ test "a table that a killed merge left behind is refused, and not removed" with 
   with_tables([("t", "put b 1 y"), (leftover, "put a 1 x")], () => {
     before = disk_files()
     expect run_command("compact t {leftover} -o merged")
-      == refusal(2, "{leftover}: it's in the folder of an unfinished merge, so move it out first")
+      == refusal(2, "{leftover}: it was left by an unfinished merge or pack, so move it first")
     expect disk_files() == before
     expect output_of("dump {leftover}") == ["put a 1 x"]
   })

@@ -24,6 +24,8 @@ expect_exit 0 "$PROGRAM" dump old.sst
 diff listing out
 
 printf 'put apple 7 green\n' | "$PROGRAM" pack - --out new.sst
+printf 'put apple 7 green\n' | "$PROGRAM" pack /dev/stdin --out piped.sst
+cmp new.sst piped.sst
 cat old.sst new.sst > inputs
 expect_exit 0 "$PROGRAM" compact old.sst new.sst --snapshot 4 --snapshot 5 --out merged
 expect_text out 'kept 3 entries in 1 table, and dropped 0'
