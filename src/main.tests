@@ -185,6 +185,28 @@ test "a target size is at least a byte, in units of 1,024" with scenarios {
   })
 }
 
+// Returns the size of each table but the last, which may be of any size.
+fn full_sizes(folder: Str, report: [Text]) -> List<Int> {
+  report[..max(report.size - 2, 0)].map(summary => {
+    (read_file_bytes("{folder}/{summary.cut(':').0}") else panic("it was reported")).size
+  })
+}
+
+test "tables end near the target under overlapping range deletions of one version" with scenarios {
+  rows = List.filled_by(1000, i => "put key{i.zero_pad(3)} 1 {"x".repeat(40)}")
+  have_one_start = each(true, false)
+  ranges = List.filled_by(200, i => {
+    if have_one_start { "delete-range key key{800 + i} 9" } else { "delete-range a{i} z 9" }
+  })
+
+  target = each(2000, 10_000)
+  with_tables([("t", (rows + ranges).join("\n"))], () => {
+    sizes = full_sizes("merged", output_of("compact t -o merged -s 5 --omit a z -t {target}"))
+    expect sizes.size >= 4
+    for size in sizes { expect target <= size < target + 100 }
+  })
+}
+
 test "if nothing survives, the folder is empty" with scenarios {
   with_tables([("t", "put a 1 x\ndelete-range a b 2")], () => {
     expect output_of("compact t -o merged") == ["kept 0 entries in 0 tables, and dropped 2"]
