@@ -207,6 +207,28 @@ test "tables end near the target under overlapping range deletions of one versio
   })
 }
 
+// With just three versions, a cut has too little to repeat to hold a table open past its target.
+test "tables end near the target, however their range deletions lie" with scenarios {
+  var rng = random.new(u64(each(0..60)))
+  rows =
+    List.filled_by(100 + rng.below(200), i => "put {1000 + i} 1 {"x".repeat(1 + rng.below(20))}")
+  (spread, reach) = (1 + rng.below(300), 1 + rng.below(300))
+  ranges = List.filled_by(rng.below(200), _ => {
+    start = 1000 + rng.below(spread)
+    "delete-range {start} {start + 1 + rng.below(reach)} {7 + rng.below(3)}"
+  })
+
+  target = 200 + rng.below(600)
+  with_tables([("t", (rows + ranges).join("\n"))], () => {
+    report = output_of("compact t -o merged -s 5 {each("", "--omit 0 9")} -t {target}")
+    sizes = full_sizes("merged", report)
+    expect not sizes.is_empty()
+
+    // The excess is at most one key's entries, and the last block's index entry.
+    for size in sizes { expect target <= size < target + 100 }
+  })
+}
+
 test "if nothing survives, the folder is empty" with scenarios {
   with_tables([("t", "put a 1 x\ndelete-range a b 2")], () => {
     expect output_of("compact t -o merged") == ["kept 0 entries in 0 tables, and dropped 2"]
@@ -361,6 +383,10 @@ fn Trial.expect_tables_in_order(self) {
   expect numbers.is_sorted() and Set.of(numbers).size == @outputs.size
 }
 
+fn Trial.expect_tables_are_full(self) {
+  for size in full_sizes("out", @report) { expect size >= @target_size }
+}
+
 fn Trial.expect_inputs_unchanged(self) {
   for (file, facts) in @evidence.files { expect read_file_bytes(file) == packed(facts) }
 }
@@ -378,6 +404,7 @@ fn Trial.expect_every_rule(self) {
   @expect_true_explanation()
   @expect_order_is_ignored()
   @expect_tables_in_order()
+  @expect_tables_are_full()
   @expect_inputs_unchanged()
 }
 
