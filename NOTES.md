@@ -16,7 +16,7 @@
 - A version is a whole number from 0 to 2^64 - 1, and keys are ordered byte by byte. The order of the inputs doesn't change what's written.
 - An omitted file might hold any version of any key in its range.
 - If two inputs hold the same entry, it's kept at most once. If they hold different things for one version of a key, that's a contradiction. A listing can't name one version of a key twice.
-- A range deletion is kept whole if any of its keys needs it, and is split only where an output table ends. Pieces aren't joined again by a later merge.
+- A range deletion is kept whole if any of its keys needs it, and is split only where an output table ends. Kept ones that have the same version and overlap are written as one, though `explain` and the report count each. Those that only touch, as the pieces of a split do, aren't joined.
 - A table ends before the first new key after it reaches the target size, so one key's versions can make it larger. It also grows past the target while the range deletions that a cut would repeat outweigh its own contents.
 - The units of a size are powers of 1,024.
 - Output tables are named 000001.sst and so on, in the order of their keys. If nothing survives, the folder is empty.

@@ -25,15 +25,11 @@ type Survivors {
 
 fn Survivors.new(plan: Plan) -> Survivors {
   verdicts = plan.judge_ranges(only: none)
-  var ranges = verdicts.kept(plan.ranges)
+  kept = verdicts.kept(plan.ranges)
+  dropped = plan.range_sources.sum(sources => sources.size) - kept.size
+  var ranges = splitter.join_overlaps(kept)
   ranges.reverse()
-  dropped = plan.range_sources.sum(sources => sources.size) - ranges.size
-  Survivors {
-    rulings: plan.rulings(),
-    verdicts,
-    tally: Tally { kept: ranges.size, dropped },
-    ranges,
-  }
+  Survivors { rulings: plan.rulings(), verdicts, tally: Tally { kept: kept.size, dropped }, ranges }
 }
 
 Survivors is Iterator {

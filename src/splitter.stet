@@ -12,6 +12,61 @@ pub fn Item.key(self) -> [u8] {
   }
 }
 
+// Joins the range deletions that have one version and overlap. A cut could otherwise leave two
+// pieces that are the same, which a Splitter would count twice though a table stores them once.
+pub fn join_overlaps(ranges: [RangeDeletion]) -> List<RangeDeletion> {
+  require ranges.is_sorted()
+
+  claim every key: Key {
+    every version: Version {
+      deletes(result, key, version) == deletes(ranges, key, version)
+    }
+  }
+
+  claim are_apart(result)
+
+  var joined = List<RangeDeletion>(), last_by_version = Map<Version, Size>()
+  for at, range in ranges {
+    invariant every key: Key {
+      every version: Version {
+        deletes(joined, key, version) == deletes(ranges[..at], key, version)
+      }
+    }
+
+    invariant every version: Version {
+      if last_by_version.get(version) is some(last) {
+        last < joined.size and joined[last].version == version
+      }
+    }
+
+    invariant every i, each in joined {
+      last_by_version.get(each.version) is some(last) and i <= last
+    }
+
+    invariant are_apart(joined)
+    invariant every each in joined { at == ranges.size or each.start <= ranges[at].start }
+
+    if last_by_version.get(range.version) is some(last) and range.start < joined[last].end {
+      if joined[last].end < range.end { joined[last].end = range.end }
+    } else {
+      last_by_version[range.version] = joined.size
+      joined.push(range)
+    }
+  }
+
+  joined
+}
+
+// Whether each range deletion ends by the start of any later one that has its version.
+spec fn are_apart(ranges: [RangeDeletion]) -> Bool {
+  every i in 0..ranges.size {
+    every j in i + 1..ranges.size {
+      if ranges[i].version == ranges[j].version { ranges[i].end <= ranges[j].start }
+    }
+  }
+}
+
+// Its items come in order of their keys, and their range deletions from `join_overlaps`.
 pub type Splitter {
   target_size: Int,
   last_key: Key? = none,  // The greatest key that's known to belong in the current table.

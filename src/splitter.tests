@@ -30,6 +30,17 @@ test "a range deletion is split where the table ends, and a key stays with one t
     == [[range("a", "m", 9)], [range("m", "n", 8), range("m", "n", 9)], [range("n", "z", 9)]]
 }
 
+test "only range deletions that have one version and overlap are joined" {
+  expect join_overlaps([
+    range("a", "c", 1),
+    range("a", "f", 1),
+    range("b", "c", 1),
+    range("b", "d", 2),
+    range("e", "g", 1),
+    range("g", "h", 1),
+  ]) == [range("a", "g", 1), range("b", "d", 2), range("g", "h", 1)]
+}
+
 test "each table but the last is just over the target, whatever fills it" {
   has_rows = each(true, false)
   items: List<Item> = List.filled_by(9000, i => {
