@@ -525,6 +525,29 @@ test "a conflict stops a merge, even about a version that would be dropped" with
   })
 }
 
+test "a key can be read though the next block, or a table of other keys, is damaged"
+    with scenarios {
+  large = List.filled_by(9, i => "put key{i} 1 {"x".repeat(6000)}").join("\n")
+  with_tables([("large", large), ("small", "put a 1 x")], () => {
+    var bytes = read_file_bytes("large") else panic("it was just written")
+    bytes[27_000] = 'y'  // The second block has key3 to key5.
+    write_file("next", bytes)
+    expect output_of("get key2 next") == ["x".repeat(6000)]
+    expect output_of("explain next -k key1")
+      == ["keep put key1 1 in next: the latest state reads it"]
+
+    bytes[9_000] = 'y'
+    write_file("other", bytes)
+    expect output_of("get a small other") == ["x"]
+  })
+}
+
+test "a key can be explained though the tables disagree about the next one" with scenarios {
+  with_tables([("t", "put a 1 x\nput b 1 x"), ("u", "put b 1 y")], () => {
+    expect output_of("explain t u -k a") == ["keep put a 1 in t: the latest state reads it"]
+  })
+}
+
 test "a full disk is reported, and leaves nothing behind" with scenarios {
   with_tables(orchard, () => {
     before = disk_files()
