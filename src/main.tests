@@ -548,6 +548,47 @@ test "a key can be explained though the tables disagree about the next one" with
   })
 }
 
+// Runs a command about one key before and after `t` is replaced by a faulty table. It has to be
+// refused if it needs the faulty part, and otherwise to end just as it did.
+fn expect_refused_only_if(is_needed: Bool, arguments: Str, faulty: [u8]) {
+  before = run_command(arguments)
+  expect before.exit_code < 2
+  write_file("t", faulty)
+  after = run_command(arguments)
+  if is_needed { expect after.exit_code == 2 } else { expect after == before }
+}
+
+// The table has the even keys from 20 to 30, two to a block.
+fn paired_listing() -> Text {
+  List.filled_by(6, i => "put {20 + 2 * i} 1 {"x".repeat(9000)}").join("\n")
+}
+
+test "a command about one key is refused just for the damage and conflicts that bear on it"
+    with scenarios {
+  key = each(19..32)
+  (command, first, last) = match each(0..3) {
+    0 => ("get {key} t u", key, key)
+    1 => ("explain t u -k {key}", key, key)
+    // Any key beneath a range deletion may be the one that needs it.
+    else => ("explain t u range -s 5 -k {key}", key - 1, key + 2)
+  }
+
+  deletions = List.filled_by(13, i => "delete {19 + i} 2").join("\n")
+  range = "delete-range {first} {last + 1} 9"
+  with_tables([("t", paired_listing()), ("u", deletions), ("range", range)], () => {
+    if each(true, false) {
+      block = each(0..3)
+      var damaged = listing.pack(paired_listing())
+      damaged[18_000 * block + 500] = 'y'
+      expect_refused_only_if(first <= 22 + 4 * block and 20 + 4 * block <= last, command, damaged)
+    } else {
+      disputed = each(23..26)
+      rival = listing.pack("{paired_listing()}\nput {disputed} 2 x")
+      expect_refused_only_if(first <= disputed <= last, command, rival)
+    }
+  })
+}
+
 test "a full disk is reported, and leaves nothing behind" with scenarios {
   with_tables(orchard, () => {
     before = disk_files()
