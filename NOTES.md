@@ -22,4 +22,4 @@
 - Output tables are named 000001.sst and so on, in the order of their keys. If nothing survives, the folder is empty.
 - The output must not exist, even as an empty folder, and the folder above it must. Swapping the new tables in for the old is left to the user.
 - A `compact` or `pack` that's killed leaves a hidden folder or file beside its output, which the next run into that name removes. So both refuse an input that is such a file or is inside such a folder, until it's moved.
-- `info` reads only a table's directory, and `get` and `explain --key` only the blocks that they need, so they don't notice damage elsewhere. `dump` and `explain` may print some lines before they meet damage.
+- `info` reads only a table's directory, and `get` and `explain --key` only the blocks that may hold the key, so they don't notice damage or a contradiction elsewhere. To judge a range deletion over the key, `explain --key` may also read all the keys beneath it. `dump` and `explain` may print some lines before they meet damage.

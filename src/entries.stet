@@ -9,6 +9,14 @@ pub type Version = u64
 // The snapshot of a reader who sees everything.
 pub const latest: Version = u64.max_value()
 
+// The keys from `start` up to, but not including, `end`. By default, that's all of them.
+pub data Span { start: Key = [], end: Key? = none }
+
+// Nothing lies between a key, and that key with a zero byte after it.
+pub fn Span.of_key(key: [u8]) -> Span { Span { start: key, end: concat([key, [0]]) } }
+
+pub fn Span.ends_by(self, key: [u8]) -> Bool { @end is some(end) and end <= key }
+
 // One version of a key. It's a deletion if it has no value.
 pub data Revision { version: Version, value: List<u8>? }
 

@@ -1,5 +1,5 @@
 // Says in words why each entry is kept or dropped.
-import ./entries { Key, Version, latest }
+import ./entries { Key, Span, Version, latest }
 import ./merge { Conflict, Found }
 import ./notation { word }
 import ./omitted { KeyRange }
@@ -21,8 +21,7 @@ pub fn explain<E>(plan: Plan, only: Key?, print: fn(Str) fails E | Unreadable | 
     }
   }
 
-  for ruling in plan.rulings(from: only else []) {
-    if only is some(key) and ruling.history.key != key { break }
+  for ruling in plan.rulings(if only is some(key) { Span.of_key(key) } else { Span {} }) {
     for text in key_lines(plan, ruling) { print(text) }
   }
 }

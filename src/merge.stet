@@ -1,5 +1,5 @@
 // Reads several tables as one, a key at a time.
-import ./entries { Key, Revision, Row, Version }
+import ./entries { Key, Revision, Row, Span, Version }
 import ./notation { word }
 import ./tables { Scan, Table, Unreadable }
 
@@ -33,11 +33,11 @@ fn comes_before(a: Head, b: Head) -> Bool {
   a.row.key < b.row.key or (a.source < b.source and a.row.key == b.row.key)
 }
 
-// Starts at the first key that's at least `from`.
-pub fn Merge.new(inputs: [Table], from: [u8] = []) -> Merge fails Unreadable {
+// Goes through just these keys, so damage or a conflict elsewhere doesn't stop it.
+pub fn Merge.new(inputs: [Table], take span: Span) -> Merge fails Unreadable {
   var scans = List<Scan>(), heads = Heap<Head>()
   for source, input in inputs {
-    var scan = input.scan(from)
+    var scan = input.scan(span)
     if scan.next() is some(row) { heads.push(Head { row, source }, comes_before) }
     scans.push(scan)
   }
@@ -127,8 +127,7 @@ fn Merge.combine(self, take key: Key, take found: List<Found>) -> History {
 
 // Returns the value that a reader at this snapshot finds for the key.
 pub fn look_up(inputs: [Table], key: [u8], snapshot: Version) -> List<u8>? {
-  var merge = Merge(inputs, from: key)
-  if not merge.is_at(key) { return none }
+  var merge = Merge(inputs, Span.of_key(key))
   history = try merge.next()
   newest = (try history.found.last_where(each => each.revision.version <= snapshot)).revision
   for input in inputs {

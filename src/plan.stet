@@ -1,7 +1,7 @@
 // Applies the retention rule to the inputs of a merge. Both compact and explain get their decisions
 // here, so that they can't disagree.
 import ./coverage { Coverage }
-import ./entries { RangeDeletion }
+import ./entries { RangeDeletion, Span }
 import ./merge { Conflict, Merge }
 import ./omitted { Omitted }
 import ./range_verdicts { RangeVerdicts }
@@ -43,11 +43,11 @@ pub fn Plan.new(
 pub type Rulings { pub readonly plan: read Plan, merge: Merge, coverage: Coverage }
   claim @coverage.ranges == @plan.ranges
 
-// Returns a ruling for each key, from this one on.
-pub fn Plan.rulings(self, from: [u8] = []) -> Rulings {
+// Returns a ruling for each of these keys that an input holds.
+pub fn Plan.rulings(self, take span: Span = Span {}) -> Rulings {
   claim if succeeds { identical(result.plan, self) }
 
-  Rulings { plan: self, merge: Merge(@inputs, from), coverage: Coverage(@ranges) }
+  Rulings { plan: self, merge: Merge(@inputs, span), coverage: Coverage(@ranges) }
 }
 
 pub Rulings is Iterator {
@@ -70,11 +70,8 @@ pub fn Plan.judge_ranges(self, only: [u8]?) -> RangeVerdicts {
 
   var verdicts = RangeVerdicts(@ranges, @snapshots, @omitted, only)
   if verdicts.start == verdicts.end { return verdicts }
-  start = copy verdicts.start
-  for ruling in @rulings(from: start) {
-    if ruling.history.key >= verdicts.end { break }
-    verdicts.hear(ruling)
-  }
+  span = Span { start: verdicts.start, end: verdicts.end }
+  for ruling in @rulings(span) { verdicts.hear(ruling) }
 
   verdicts
 }

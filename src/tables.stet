@@ -2,7 +2,7 @@
 import io
 import ./blocks { Damage }
 import ./directory { Directory, footer_size }
-import ./entries { Row }
+import ./entries { Row, Span }
 
 // A table that can't be read, or is damaged.
 pub data Unreadable { message: Text }
@@ -28,16 +28,17 @@ pub fn Table.open(path: Path, name: Str) -> Table fails Unreadable {
 // A position among one table's rows.
 pub type Scan {
   source: read Table,
+  span: Span,
   next_block: Size,
   rows: List<Row> = [],  // What's left of the current block, last row first.
 }
 
-// Starts at the first row whose key is at least `from`. The index says which block that's in.
-pub fn Table.scan(self, from: [u8] = []) -> Scan fails Unreadable {
-  first_block = @directory.index.partition_point(entry => entry.last < from)
-  var scan = Scan { source: self, next_block: first_block }
+// Goes through the rows of these keys, and reads only the blocks that the index says may have any.
+pub fn Table.scan(self, take span: Span = Span {}) -> Scan fails Unreadable {
+  first_block = @directory.index.partition_point(entry => entry.last < span.start)
+  var scan = Scan { source: self, span, next_block: first_block }
   scan.read_next_block()
-  scan.rows.retain(row => row.key >= from)
+  scan.rows.retain(row => row.key >= scan.span.start)
   scan
 }
 
@@ -50,10 +51,12 @@ pub Scan is Iterator {
 
 fn Scan.read_next_block(edit self) {
   entry = @source.directory.index.get(@next_block) else return
+  if @span.ends_by(entry.first) { return }
   @rows = reading(@source.name, () => {
     entry.decode_block(read_part(@source.file, entry.offset, entry.size))
   })
 
+  @rows.truncate(@rows.partition_point(row => not @span.ends_by(row.key)))
   @rows.reverse()
   @next_block += 1
 }

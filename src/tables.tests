@@ -32,14 +32,25 @@ test "a table reads back" (points: List<(Key, Revision)>, ranges: List<RangeDele
   expect Set.of(opened.directory.ranges) == Set.of(ranges)
 }
 
-test "a scan can start at any key, or between two" {
+test "a scan can start and end at any key, or between two" {
   rows = List.filled_by(12, i => put_row("key{10 + 2 * i}", 1, List.filled(5000, u8(i))))
   opened = open_bytes(encode(rows))
   expect opened.directory.index.size == 3
   for number in 9..35 {
     from = "key{number.zero_pad(2)}"
-    expect opened.scan(from).list() == rows.filter(row => row.key >= from.bytes)
+    later = rows.filter(row => row.key >= from.bytes)
+    expect opened.scan(Span { start: from.bytes }).list() == later
+    for end in List.filled_by(35 - number, i => "key{(number + i).zero_pad(2)}") {
+      expect opened.scan(Span { start: from.bytes, end: end.bytes }).list()
+        == later.filter(row => row.key < end.bytes)
+    }
   }
+}
+
+test "the span of a key has no other key" {
+  rows = ["", "\0", "\0\0", "a", "a\0", "a\0a", "aa"].map(key => put_row(key, 1, "x"))
+  opened = open_bytes(encode(rows))
+  for row in rows { expect opened.scan(Span.of_key(row.key)).list() == [row] }
 }
 
 test "any flipped bit, and any cut, is noticed" {
