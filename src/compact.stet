@@ -1,7 +1,7 @@
 // Writes what survives a merge into a new folder of tables.
 import file_trees { TreeWriter }
 import system
-import ./entries { RangeDeletion, Revision, Row, Version }
+import ./entries { RangeDeletion, Revision, Row, Version, is_oldest_first }
 import ./listing
 import ./merge { Conflict }
 import ./plan { Plan, Rulings }
@@ -62,6 +62,9 @@ fn kept_row(take ruling: Ruling, plan: Plan, verdicts: RangeVerdicts) -> Row {
   spec history = (old ruling).history
   spec is_omitted = plan.omitted.might_hold(history.key)
   claim result.key == history.key
+
+  // A table with a row in any other order would be refused as damaged.
+  claim is_oldest_first(result.revisions)
 
   // Each retained snapshot reads the same as before, whatever else the omitted files hold.
   claim every snapshot: Version {

@@ -23,6 +23,10 @@ pub data Revision { version: Version, value: List<u8>? }
 // All that one table holds for a key, oldest first.
 pub data Row { key: Key, revisions: List<Revision> }
 
+pub spec fn is_oldest_first(revisions: [Revision]) -> Bool {
+  every at in 1..revisions.size { revisions[at - 1].version < revisions[at].version }
+}
+
 // Hides the older versions of each key from `start` up to, but not including, `end`.
 pub data RangeDeletion { start: Key, end: Key, version: Version } where start < end
 

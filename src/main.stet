@@ -24,6 +24,11 @@ claim never uses files except [
   file_trees.TreeWriter.add_file,
 ]
 
+// Saving a folder can be told to replace an old one, which might hold the inputs.
+claim before file_trees.save_tree_with(_, options, _) {
+  not options.replace_target and not options.allow_empty_target
+}
+
 const no_value: u8 = 1
 const bad_input: u8 = 2
 const write_failed: u8 = 3

@@ -2,7 +2,7 @@
 part ruling_lemmas
 
 import ./coverage { Coverage }
-import ./entries { RangeDeletion, Revision, Row, Version }
+import ./entries { RangeDeletion, Revision, Row, Version, is_oldest_first }
 import ./merge { Found, History }
 import ./omitted { Omitted }
 import ./reads { is_hidden, is_read }
@@ -71,9 +71,9 @@ fn timeline_of(
 
 // Returns the key, and those of its revisions that are kept.
 pub fn Ruling.into_row(take self) -> Row {
-  proved require @has_each_once()
+  proved require @is_in_order()
 
-  claim result.key == old @history.key
+  claim result.key == old @history.key and is_oldest_first(result.revisions)
   claim every revision: Revision { result.revisions.has(revision) == (old self).keeps(revision) }
 
   spec whole = self
@@ -82,6 +82,13 @@ pub fn Ruling.into_row(take self) -> Row {
     invariant every later in at..@origins.size {
       if @origins[later] is :point(position) {
         @history.found.get(position) == whole.history.found.get(position)
+      }
+    }
+
+    invariant is_oldest_first(revisions)
+    invariant every later in at..@origins.size {
+      if revisions.last() is some(last) and @origins[later] is :point(position) {
+        last.version < whole.history.found[position].revision.version
       }
     }
 
@@ -94,10 +101,16 @@ pub fn Ruling.into_row(take self) -> Row {
   Row { key: take @history.key, revisions }
 }
 
-// Whether no revision is in the timeline twice.
-pub spec fn Ruling.has_each_once(self) -> Bool {
+// Whether the timeline has its revisions oldest first, and none of them twice.
+pub spec fn Ruling.is_in_order(self) -> Bool {
   every i in 0..@origins.size {
-    every j in i + 1..@origins.size { @origins[i] is :range(_) or @origins[i] != @origins[j] }
+    every j in i + 1..@origins.size {
+      if @origins[i] is :point(older) and @origins[j] is :point(newer) {
+        @history.found.get(older) is some(a)
+          and @history.found.get(newer) is some(b)
+          and a.revision.version < b.revision.version
+      }
+    }
   }
 }
 
