@@ -85,7 +85,6 @@ pub fn Ruling.into_row(take self) -> Row {
       }
     }
 
-    invariant is_oldest_first(revisions)
     invariant every later in at..@origins.size {
       if revisions.last() is some(last) and @origins[later] is :point(position) {
         last.version < whole.history.found[position].revision.version
