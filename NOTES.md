@@ -3,6 +3,9 @@
 ## Open questions
 - **Does a deletion stay over an omitted file even when a newer entry has replaced it?** No retained snapshot could tell if it went, but SPEC.md says that it stays "whenever" an omitted file might hold an older value. So it stays, at some cost in space.
 - **Which wins when a range deletion and a value have the same version?** SPEC.md doesn't say. The value does: a deletion hides only what's older.
+- **Should new tables be as private as their inputs?** SPEC.md doesn't say. They get the usual permissions of a new file, so a merge of tables that only you can read usually makes tables that anyone can. They could instead be private always.
+- **Should a deletion at version 0 stay over an omitted file?** Nothing is older, so it could go. It stays like any other, and `explain` gives the usual reason, that the file might hold an older value.
+- **Should a listing have an end marker?** It has none, so that it's easy to type. If `dump` meets damage in `sst dump T | sst pack - --out U`, it reports that, but `pack` saves the lines so far as a valid table and exits with 0.
 
 ## Rules that must always hold
 1. Every key reads the same after a merge as before it, at each retained snapshot and in the latest state.
