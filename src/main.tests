@@ -27,6 +27,11 @@ fn refusal(exit_code: Int, message: Str) -> CommandResult {
   CommandResult { exit_code, stderr: "sst: {message}\n" }
 }
 
+// How `dump` ends if it can't read its table, after it has printed `lines`.
+fn failed_dump(message: Str, lines: Str = "") -> CommandResult {
+  CommandResult { ..refusal(2, message), stdout: "{lines}incomplete-listing\n" }
+}
+
 test "pack sorts a listing, and dump prints it" with scenarios {
   with_tables([], () => {
     text = "# fruit\r\nput pear 7 ripe%21\r\ndelete pear 2\n\nput apple 3 \"\"\ndelete-range a c 5"
@@ -64,13 +69,76 @@ test "pack makes a whole table or none" with scenarios {
 
 test "a missing or damaged table is refused" with scenarios {
   with_tables([("t", "put a 1 x")], () => {
-    expect run_command("dump missing") == refusal(2, "missing: no such file or folder")
+    expect run_command("dump missing") == failed_dump("missing: no such file or folder")
     write_file("text", "put a 1 x\n")
-    expect run_command("dump text") == refusal(2, "text: it isn't a table, or its end is missing")
+    expect run_command("dump text") == failed_dump("text: it isn't a table, or its end is missing")
     var bytes = read_file_bytes("t") else panic("it was just written")
     bytes[2] = 'b'
     write_file("t", bytes)
-    expect run_command("dump t") == refusal(2, "t: it's damaged: a checksum doesn't match")
+    expect run_command("dump t") == failed_dump("t: it's damaged: a checksum doesn't match")
+    write_file("notes.sst", "This is a page of notes, and not a table at all.\n")
+    expect run_command("dump notes.sst")
+      == failed_dump("notes.sst: it isn't a table, or its end is missing")
+  })
+}
+
+fn incomplete_at(place: Str) -> CommandResult {
+  advice = "To keep just the entries that were read, remove this line"
+  refusal(2, "{place}: the listing is incomplete, as dump couldn't read all of its table. {advice}")
+}
+
+test "what a failed dump printed makes no table" with scenarios {
+  rows = List.filled_by(3000, i => "put key{i.zero_pad(4)} 1 {"x".repeat(100)}\n")
+  var damaged = listing.pack("{rows.join("")}delete zz 2")
+  damaged[100_000] ^= 1
+  with_tables([], () => {
+    write_file("old.sst", damaged)
+    (name, message, rows_read) = each(
+      ("old.sst", "it's damaged: a checksum doesn't match", 930),
+      ("gone.sst", "no such file or folder", 0),
+    )
+    dumped = run_command("dump {name}")
+    expect run_command("pack - --out new.sst", input: dumped.stdout)
+      == incomplete_at("-:{rows_read + 1}")
+    expect run_command("info new.sst") == refusal(2, "new.sst: no such file or folder")
+    expect dumped == failed_dump("{name}: {message}", rows[..rows_read].join(""))
+  })
+}
+
+test "pack refuses a listing that's marked as incomplete anywhere" with scenarios {
+  (text, line_number) = each(
+    ("delete-range a c 5\nput apple 3 red\nincomplete-listing\n", 3),
+    ("put apple 3 red\nincomplete-listing\nput kiwi 6 sour\n", 2),
+    ("incomplete-listing", 1),
+    ("# edited\r\n\r\n incomplete-listing\t\r\n", 3),
+    ("put a 1 x\nput a 1 y\nput b\nincomplete-listing\nincomplete-listing\n", 4),
+  )
+  with_tables([], () => {
+    write_file("joined.txt", text)
+    before = disk_files()
+    source = each("-", "joined.txt")
+    expect run_command("pack {source} --out new.sst", input: text)
+      == incomplete_at("{source}:{line_number}")
+    expect disk_files() == before
+  })
+}
+
+test "incomplete-listing is still an ordinary key, value or comment" with scenarios {
+  text = """
+    # incomplete-listing
+    put incomplete-listing 4 incomplete-listing
+    delete a 0
+    put b 5 tied
+    delete-range b c 5
+    """
+  with_tables([], () => {
+    expect run_command("pack - --out new.sst", input: "{text}\n") == CommandResult {}
+    expect output_of("dump new.sst") == [
+      "delete-range b c 5",
+      "delete a 0",
+      "put b 5 tied",
+      "put incomplete-listing 4 incomplete-listing",
+    ]
   })
 }
 
