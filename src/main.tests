@@ -5,8 +5,11 @@ import server/scenarios {
   start_command, write_file,
 }
 
+import ./builder { Builder }
+import ./entries { Key, RangeDeletion, Revision }
 import ./model { Fact, Home, Scale, Stamp, Write }
 import ./reasons { Evidence, Remark }
+import ./samples { rows_of }
 
 // Runs a test's commands on a machine that has a table for each of these names and listings.
 fn with_tables(listings: [(Str, Str)], scene: fn()) {
@@ -139,6 +142,90 @@ test "incomplete-listing is still an ordinary key, value or comment" with scenar
       "put b 5 tied",
       "put incomplete-listing 4 incomplete-listing",
     ]
+  })
+}
+
+// A place in a table. The numbers wrap around, so every one is inside it.
+type Place = from_start(u16) | from_end(u8)
+
+fn Place.offset(self, size: Int) -> Int {
+  match self {
+    :from_start(distance) => Int(distance) % size
+    :from_end(distance) => size - 1 - Int(distance) % size
+  }
+}
+
+type Fault = removed | denied | folder | cut(Place) | flipped(Place)
+
+fn Fault.apply(self, name: Str) {
+  var bytes = read_file_bytes(name) else panic("the caller wrote it")
+  scenarios.remove_file(name)
+  match self {
+    :removed => {}
+    :denied => {
+      write_file(name, bytes)
+      scenarios.main_host().edit_disk((edit disk) => disk.denied.push(name))
+    }
+    :folder => write_file("{name}/inner", bytes)
+    :cut(place) => write_file(name, bytes[..place.offset(bytes.size)])
+    :flipped(place) => {
+      bytes[place.offset(bytes.size)] ^= 1
+      write_file(name, bytes)
+    }
+  }
+}
+
+// Packs what `dump` printed, and returns the table if that makes one. A dump that fails has to make
+// none, and to print the start of the `whole` listing and then its mark.
+fn pack_dumped(dumped: CommandResult, whole: Str) -> List<u8>? {
+  packing = run_command("pack - --out U", input: dumped.stdout)
+  made = read_file_bytes("U")
+  if dumped.exit_code == 0 {
+    expect (dumped.stdout, packing) == (whole, CommandResult {})
+    scenarios.remove_file("U")
+  } else {
+    expect (dumped.exit_code, made) == (2, none)
+    lines = dumped.stdout.lines()
+    expect lines == whole.lines()[..lines.size - 1] + ["incomplete-listing"]
+    expect packing == incomplete_at("-:{lines.size}")
+  }
+
+  made
+}
+
+test "dump and pack give back any table, or else no table at all" (
+  points: List<(Key, Revision)>,
+  ranges: List<RangeDeletion>,
+  bulky_keys: [Key; 4],
+  fault: Fault,
+) with scenarios {
+  bulk = bulky_keys.map(key => (key, Revision { version: 1, value: "x".repeat(9000).bytes }))
+  var builder = Builder()
+  for row in rows_of(points + bulk) { builder.add(row) }
+  original = builder.finish(ranges).rest
+  with_tables([], () => {
+    write_file("t", original)
+    whole = run_command("dump t").stdout
+    expect pack_dumped(run_command("dump t"), whole) == original
+    fault.apply("t")
+    expect pack_dumped(run_command("dump t"), whole) is none
+  })
+}
+
+test "a read that fails at any point of a dump makes no table" with scenarios {
+  whole = "delete-range a b 2\n{paired_listing()}\n"
+  with_tables([("t", whole)], () => {
+    // Each round lets one more call of the disk through, until the dump can finish.
+    var calls = 0
+    loop {
+      scenarios.main_host().edit_disk((edit disk) => { disk.failing_calls = [calls] })
+      dumped = run_command("dump t")
+      scenarios.main_host().edit_disk((edit disk) => { disk.failing_calls = [] })
+      if pack_dumped(dumped, whole) is not none { break }
+      calls += 1
+    }
+
+    expect calls >= 6  // It has to open the table, and read its footer, directory and three blocks.
   })
 }
 
