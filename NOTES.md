@@ -5,7 +5,6 @@
 - **Which wins when a range deletion and a value have the same version?** SPEC.md doesn't say. The value does: a deletion hides only what's older.
 - **Should new tables be as private as their inputs?** SPEC.md doesn't say. They get the usual permissions of a new file, so a merge of tables that only you can read usually makes tables that anyone can. They could instead be private always.
 - **Should a deletion at version 0 stay over an omitted file?** Nothing is older, so it could go. It stays like any other, and `explain` gives the usual reason, that the file might hold an older value.
-- **Should a listing have an end marker?** It has none, so that it's easy to type. If `dump` meets damage in `sst dump T | sst pack - --out U`, it reports that, but `pack` saves the lines so far as a valid table and exits with 0.
 
 ## Rules that must always hold
 1. Every key reads the same after a merge as before it, at each retained snapshot and in the latest state.
@@ -14,6 +13,8 @@
 4. My input files are never changed, and the output appears whole or not at all.
 5. A damaged file, or two files that contradict each other, stop the merge. Nothing is guessed.
 6. The explanation of an entry says what the merge really does with it.
+7. If `dump` reports that it couldn't read a table, packing what it printed makes no table.
+8. A table that `dump` reads to the end packs back to the same entries.
 
 ## Other rules
 - A version is a whole number from 0 to 2^64 - 1, and keys are ordered byte by byte. The order of the inputs doesn't change what's written.
@@ -25,4 +26,5 @@
 - Output tables are named 000001.sst and so on, in the order of their keys. If nothing survives, the folder is empty.
 - The output must not exist, even as an empty folder, and the folder above it must. Swapping the new tables in for the old is left to the user.
 - A `compact` or `pack` that's killed leaves a hidden folder or file beside its output, which the next run into that name removes. So both refuse an input that is such a file or is inside such a folder, until it's moved.
+- `pack` reports a listing's first `incomplete-listing` line ahead of any other fault in it. As on any line, spaces around the word don't matter.
 - `info` reads only a table's directory, and `get` and `explain --key` only the blocks that may hold the key, so they don't notice damage or a contradiction elsewhere. To judge a range deletion over the key, `explain --key` may also read all the keys beneath it. `dump` and `explain` may print some lines before they meet damage.

@@ -5,6 +5,9 @@ import ./entries { Key, RangeDeletion, Revision, Row }
 import ./notation { word }
 import ./tables { Table, Unreadable }
 
+// Follows what was printed of a table that couldn't be read to its end.
+pub const incomplete_line = "incomplete-listing"
+
 pub data BadListing { line_number: Int, message: Text }
 
 data Point { key: Key, revision: Revision, line_number: Int }
@@ -15,6 +18,7 @@ pub fn pack(text: [u8]) -> List<u8> fails BadListing {
   for line in text.split('\n') {
     line_number += 1
     entry = notation.parse_line(line) catch problem {
+      refuse_incomplete(text)
       fail BadListing { line_number, message: problem.message }
     }
 
@@ -31,6 +35,20 @@ pub fn pack(text: [u8]) -> List<u8> fails BadListing {
   // allow(slow-guard): one comparison of keys confirms that they ascend.
   for same_key in points.chunks_by(point => point.key[..]) { builder.add(row_of(same_key)) }
   builder.finish(ranges).rest
+}
+
+// The mark isn't an entry, so only a listing with a bad line can have it. It's reported ahead of
+// the others, since mending those wouldn't make the listing whole.
+fn refuse_incomplete(text: [u8]) {
+  var line_number = 0
+  for line in text.split('\n') {
+    line_number += 1
+    if line.trim() == incomplete_line.bytes {
+      problem = "the listing is incomplete, as dump couldn't read all of its table"
+      advice = "To keep just the entries that were read, remove this line"
+      fail BadListing { line_number, message: "{problem}. {advice}" }
+    }
+  }
 }
 
 fn row_of(points: [Point]) -> Row {

@@ -105,6 +105,16 @@ fn pack(source: cli.FileOrDash, out: Path) {
   io.save_new(out, bytes)
 }
 
+fn dump(file: cli.File) {
+  listing.dump(open_table(file), print_line) catch unreadable {
+    // A pipe doesn't carry the exit code, so the listing itself has to say that it stops short.
+    // Unlike a print, this can't end the program if the pipe is closed, before the table's fault
+    // has been reported.
+    io.write_stdout("{listing.incomplete_line}\n") catch _ {}
+    fail unreadable
+  }
+}
+
 fn open_table(file: cli.File) -> Table { Table.open(file.path(), file.text()) }
 
 // Saving removes what a killed save of the same name left behind, so an input mustn't be part of
@@ -144,7 +154,7 @@ fn run(command: Command) {
     :get(key, files, options) =>
       get(key, files.map(open_table), options.snapshot else entries.latest)
     :pack(source, options) => pack(source, options.out.path())
-    :dump(file) => listing.dump(open_table(file), print_line)
+    :dump(file) => dump(file)
     :info(files) => for file in files {
       opened = open_table(file)
       print_line(listing.summary(opened.name, opened.size, opened.directory))

@@ -55,6 +55,24 @@ fi
 
 expect_exit 2 "$PROGRAM" dump missing
 expect_text err 'no such file or folder'
+echo incomplete-listing | cmp - out
+
+# A failed dump's mark comes after all of its buffered lines, and a real pipeline makes no table.
+awk 'BEGIN { for (i = 0; i < 3000; i++) printf "put key%04d 1 %0100d\n", i, i }' > long
+"$PROGRAM" pack long --out damaged.sst
+printf x | dd of=damaged.sst bs=1 seek=100000 conv=notrunc 2> /dev/null
+expect_exit 2 "$PROGRAM" dump damaged.sst
+(head -n 930 long && echo incomplete-listing) | cmp - out
+"$PROGRAM" dump damaged.sst 2> /dev/null | expect_exit 2 "$PROGRAM" pack - --out short.sst
+expect_text err '-:931: the listing is incomplete'
+test ! -e short.sst
+
+# The table's fault is still reported if nobody is left to read the mark.
+mkfifo closed
+exec 3<> closed 4> closed 3<&-
+expect_exit 2 sh -c '"$PROGRAM" dump missing >&4'
+expect_text err 'no such file or folder'
+exec 4>&-
 
 expect_exit 0 "$PROGRAM" --help
 expect_text out usage
