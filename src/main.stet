@@ -16,10 +16,10 @@ import ./plan { Plan }
 import ./snapshots { Snapshots }
 import ./tables { Table }
 
-// The only writes are those that create a new table, or a new folder of them.
+// The only writes are those that create a new private table, or a new folder of tables.
 claim never uses files except [
   files.read,
-  io.save_new,
+  io.save_new_private,
   file_trees.save_tree_with,
   file_trees.TreeWriter.add_file,
 ]
@@ -28,6 +28,9 @@ claim never uses files except [
 claim before file_trees.save_tree_with(_, options, _) {
   not options.replace_target and not options.allow_empty_target
 }
+
+// No other user can read a table in that folder.
+claim before file_trees.TreeWriter.add_file(_, _, mode, _) { mode == 0o600 }
 
 const no_value: u8 = 1
 const bad_input: u8 = 2
