@@ -3,7 +3,6 @@
 ## Open questions
 - **Does a deletion stay over an omitted file even when a newer entry has replaced it?** No retained snapshot could tell if it went, but SPEC.md says that it stays "whenever" an omitted file might hold an older value. So it stays, at some cost in space.
 - **Which wins when a range deletion and a value have the same version?** SPEC.md doesn't say. The value does: a deletion hides only what's older.
-- **Should new tables be as private as their inputs?** SPEC.md doesn't say. They get the usual permissions of a new file, so a merge of tables that only you can read usually makes tables that anyone can. They could instead be private always.
 - **Should a deletion at version 0 stay over an omitted file?** Nothing is older, so it could go. It stays like any other, and `explain` gives the usual reason, that the file might hold an older value.
 
 ## Rules that must always hold
@@ -15,6 +14,7 @@
 6. The explanation of an entry says what the merge really does with it.
 7. If `dump` reports that it couldn't read a table, packing what it printed makes no table.
 8. A table that `dump` reads to the end packs back to the same entries.
+9. No other user can read a table that this program writes, finished or not, until I allow it.
 
 ## Other rules
 - A version is a whole number from 0 to 2^64 - 1, and keys are ordered byte by byte. The order of the inputs doesn't change what's written.

@@ -125,7 +125,7 @@ pub fn compact(plan: Plan, target_size: Int, folder: Path) -> List<Text> {
     max_total_bytes: Size.largest(),
     max_buffer_bytes: Size.largest(),
     max_entries: Size.largest(),
-    mode: 0o666,
+    mode: 0o666,  // The folder gets the usual permissions, but each table is added as private.
   }
 
   var report = List<Text>()
@@ -141,7 +141,7 @@ fn write_tables(plan: Plan, target_size: Int, edit tree: TreeWriter) -> List<Tex
   var pending = survivors.next()
   while pending is not none {
     name = "{(summaries.size + 1).zero_pad(6)}.sst"
-    tree.add_file(name, write => {
+    tree.add_file(name, mode: 0o600, write => {
       while pending is some(item) and not splitter.should_cut_at(item.key()) {
         // allow(slow-guard): one comparison of keys confirms that they ascend.
         splitter.add(replace(edit pending, survivors.next()) else panic("it was just matched"))

@@ -105,7 +105,7 @@ fn pack(source: cli.FileOrDash, out: Path) {
     fail Failure { exit_code: bad_input, message: "{source.text()}:{e.line_number}: {e.message}" }
   }
 
-  io.save_new(out, bytes)
+  io.save_new_private(out, bytes)
 }
 
 fn dump(file: cli.File) {
