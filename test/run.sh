@@ -38,6 +38,18 @@ expect_text out 'drop put apple 3'
 expect_exit 3 "$PROGRAM" compact old.sst new.sst --out old.sst
 cat old.sst new.sst | cmp - inputs
 
+# If only the report is lost, the folder is complete.
+if [ -e /dev/full ]; then
+  expect_exit 101 sh -c '"$PROGRAM" compact old.sst new.sst -s 4 -s 5 --out unreported > /dev/full'
+  diff -r merged unreported
+fi
+
+# More inputs than can be open at once are refused.
+for number in $(seq 40); do cp old.sst "copy$number"; done
+(ulimit -n 32 && expect_exit 2 "$PROGRAM" compact copy* --out crowded)
+expect_text err 'too many'
+test ! -e crowded
+
 # An input in a killed merge's folder is refused, even by way of a link. Other links and names work.
 mkdir .partial-tree-of-again
 cp old.sst .partial-tree-of-again/000001.sst
