@@ -1,9 +1,7 @@
 # Notes
 
 ## Open questions
-- **Does a deletion stay over an omitted file even when a newer entry has replaced it?** No retained snapshot could tell if it went, but SPEC.md says that it stays "whenever" an omitted file might hold an older value. So it stays, at some cost in space.
-- **Which wins when a range deletion and a value have the same version?** SPEC.md doesn't say. The value does: a deletion hides only what's older.
-- **Should a deletion at version 0 stay over an omitted file?** Nothing is older, so it could go. It stays like any other, and `explain` gives the usual reason, that the file might hold an older value.
+None.
 
 ## Rules that must always hold
 1. Every key reads the same after a merge as before it, at each retained snapshot and in the latest state.
@@ -19,6 +17,8 @@
 ## Other rules
 - A version is a whole number from 0 to 2^64 - 1, and keys are ordered byte by byte. The order of the inputs doesn't change what's written.
 - An omitted file might hold any version of any key in its range.
+- A deletion stays over an omitted file even when a newer entry has replaced it, and even at version 0, where `explain` gives the usual reason.
+- A value wins a tie with a range deletion of the same version: a deletion hides only what's older.
 - If two inputs hold the same entry, it's kept at most once. If they hold different things for one version of a key, that's a contradiction. A listing can't name one version of a key twice.
 - A range deletion is kept whole if any of its keys needs it, and is split only where an output table ends. Kept ones that have the same version and overlap are written as one, though `explain` and the report count each. Those that only touch, as the pieces of a split do, aren't joined.
 - A table ends before the first new key after it reaches the target size, so one key's versions can make it larger. It also grows past the target while the range deletions that a cut would repeat outweigh its own contents.

@@ -299,6 +299,27 @@ test "explaining one key still finds the other key that needs its range deletion
   })
 }
 
+test "a value wins a tie, and a deletion stays over an omitted file even at version 0"
+    with scenarios {
+  text = "put incomplete-listing 4 incomplete-listing\ndelete a 0\nput b 5 tied\ndelete-range b c 5"
+  with_tables([("new.sst", text)], () => {
+    expect output_of("explain new.sst --omit a a") == [
+      "drop delete-range b c 5 in new.sst: no kept value needs it, and no omitted file is beneath it",
+      "keep delete a 0 in new.sst: the omitted file with keys a to a might hold an older value",
+      "keep put b 5 in new.sst: the latest state reads it",
+      "keep put incomplete-listing 4 in new.sst: the latest state reads it",
+    ]
+  })
+}
+
+test "a deletion stays over an omitted file even when a newer entry has replaced it"
+    with scenarios {
+  with_tables([("t", "delete a 1\ndelete-range a b 2\nput a 3 x")], () => {
+    _ = output_of("compact t -o merged --omit a a")
+    expect output_of("dump merged/000001.sst") == ["delete-range a b 2", "delete a 1", "put a 3 x"]
+  })
+}
+
 test "a backward range or a bad snapshot is refused" with scenarios {
   with_tables(orchard, () => {
     ended =
