@@ -13,18 +13,28 @@ None.
 7. If `dump` reports that it couldn't read a table, packing what it printed makes no table.
 8. A table that `dump` reads to the end packs back to the same entries.
 9. No other user can read a table that this program writes, finished or not, until I allow it.
+10. With `--store`, and the new tables in place of the inputs, the whole store reads the same at every retained snapshot and in the latest state.
+11. `--store` saves no deletion from being dropped unless an older value is really beneath it.
+12. Moving the new tables into the store replaces no table.
 
 ## Other rules
 - A version is a whole number from 0 to 2^64 - 1, and keys are ordered byte by byte. The order of the inputs doesn't change what's written.
-- An omitted file might hold any version of any key in its range.
-- A deletion stays over an omitted file even when a newer entry has replaced it, and even at version 0, where `explain` gives the usual reason.
+- A file that's given by `--omit` might hold any version of any key in its range.
+- A deletion stays over such a file even when a newer entry has replaced it, and even at version 0, where `explain` gives the usual reason.
 - A value wins a tie with a range deletion of the same version: a deletion hides only what's older.
 - If two inputs hold the same entry, it's kept at most once. If they hold different things for one version of a key, that's a contradiction. A listing can't name one version of a key twice.
 - A range deletion is kept whole if any of its keys needs it, and is split only where an output table ends. Kept ones that have the same version and overlap are written as one, though `explain` and the report count each. Those that only touch, as the pieces of a split do, aren't joined.
 - A table ends before the first new key after it reaches the target size, so one key's versions can make it larger. It also grows past the target while the range deletions that a cut would repeat outweigh its own contents.
 - The units of a size are powers of 1,024.
-- Output tables are named 000001.sst and so on, in the order of their keys. If nothing survives, the folder is empty.
+- Output tables are numbered in the order of their keys, from 000001.sst unless `--store` finds a higher number. If nothing survives, the folder is empty.
 - The output must not exist, even as an empty folder, and the folder above it must. Swapping the new tables in for the old is left to the user.
 - A `compact` or `pack` that's killed leaves a hidden folder or file beside its output, which the next run into that name removes. So both refuse an input that is such a file or is inside such a folder, until it's moved.
 - `pack` reports a listing's first `incomplete-listing` line ahead of any other fault in it. As on any line, spaces around the word don't matter.
 - `info` reads only a table's directory, and `get` and `explain --key` only the blocks that may hold the key, so they don't notice damage or a contradiction elsewhere. To judge a range deletion over the key, `explain --key` may also read all the keys beneath it. `dump` and `explain` may print some lines before they meet damage.
+- With `--store`, a deletion also stays if a left-out table holds an older value of one of its keys, even if the deletion was replaced or something else hides that value. A left-out deletion doesn't count, nor does a value that ties with a range deletion.
+- Such a deletion's reason names the lowest key with an older value, then its newest older version, then the first file name in byte order. What's kept without `--store` keeps its reason.
+- A store's table is named by FOLDER as typed, less any slashes at its end, then one slash and the path below. If links give it several names, the first in byte order that passes through no folder twice is used.
+- What a killed run left isn't one of the store's tables, even if a link in the store leads to it. Anything else that ends in `.sst` and isn't a folder is taken for a table, so a pipe with such a name stops the merge.
+- Every name of the form DIGITS.sst in the store's folders counts for the numbering, however long, and even if it's a folder or a second link to a table.
+- `--store` is refused if it's given twice, since ignoring one folder could bring its deleted data back.
+- Every left-out block that may hold a key beneath an input's deletion is needed, even if that deletion stays anyway. For `explain --key`, that's just the deletions that it prints.
