@@ -4,6 +4,7 @@ import system
 import ./entries { RangeDeletion, Revision, Row, Version, is_oldest_first }
 import ./listing
 import ./merge { Conflict }
+import ./numbering { Numbering }
 import ./plan { Plan, Rulings }
 import ./range_verdicts { RangeVerdicts }
 import ./reads { is_read }
@@ -138,9 +139,9 @@ pub fn compact(plan: Plan, target_size: Int, folder: Path) -> List<Text> {
 
 fn write_tables(plan: Plan, target_size: Int, edit tree: TreeWriter) -> List<Text> {
   var survivors = Survivors(plan), splitter = Splitter(target_size), summaries = List<Text>()
-  var pending = survivors.next()
+  var pending = survivors.next(), numbering = Numbering()
   while pending is not none {
-    name = "{(summaries.size + 1).zero_pad(6)}.sst"
+    name = numbering.next_name()
     tree.add_file(name, mode: 0o600, write => {
       while pending is some(item) and not splitter.should_cut_at(item.key()) {
         // allow(slow-guard): one comparison of keys confirms that they ascend.

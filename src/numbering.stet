@@ -1,0 +1,21 @@
+// Chooses the names of new tables.
+import big { Nat }
+
+// A name can have more digits than any machine integer holds.
+pub type Numbering { highest: Nat }
+
+// The first name is 000001.sst, unless some are avoided.
+pub fn Numbering.new() -> Numbering { Numbering { highest: Nat.zero() } }
+
+// If this name has the form DIGITS.sst, all new names will have higher numbers.
+pub fn Numbering.avoid(edit self, name: Str) {
+  digits = name.strip_suffix(".sst") else return
+  if digits.is_empty() or not digits.bytes.all(byte => byte.is_digit()) { return }
+  number = Nat.parse_decimal(digits, max_digits: digits.size) else panic("they're all digits")
+  if number.compare(@highest) > 0 { @highest = number }
+}
+
+pub fn Numbering.next_name(edit self) -> Text {
+  @highest = @highest.add(Nat.from_u64(1))
+  "{@highest.decimal().pad_start(6, '0')}.sst"
+}
