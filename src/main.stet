@@ -14,6 +14,7 @@ import ./notation
 import ./omitted { KeyRange, Omitted }
 import ./plan { Plan }
 import ./snapshots { Snapshots }
+import ./store
 import ./tables { Table }
 
 // The only writes are those that create a new private table, or a new folder of tables.
@@ -128,7 +129,7 @@ fn refuse_leftover(file: cli.File) {
     fail Failure { exit_code: bad_input, message: e.unquoted() }
   }
 
-  if place.split('/').any(name => file_trees.is_unfinished(name)) {
+  if store.is_leftover(place) {
     message = "{file.text()}: it was left by an unfinished merge or pack, so move it first"
     fail Failure { exit_code: bad_input, message }
   }

@@ -4,7 +4,7 @@ import ./blocks { Damage }
 import ./directory { Directory, footer_size }
 import ./entries { Row, Span }
 
-// A table that can't be read, or is damaged.
+// A table or a store that can't be read, or is damaged.
 pub data Unreadable { message: Text }
 
 pub type Table {
