@@ -18,8 +18,12 @@ pub fn History.is_ascending(self) -> Bool {
   }
 }
 
-// Two inputs hold different things for one version of a key, so no merge of them can be right.
+// Two tables hold different things for one version of a key, so no merge of them can be right.
 pub data Conflict { message: Text }
+
+pub fn Conflict.between(first: Str, second: Str, key: [u8], version: Version) -> Conflict {
+  Conflict { message: "{first} and {second} disagree about version {version} of {word(key)}" }
+}
 
 data Head { row: Row, source: Size }
 
@@ -112,8 +116,8 @@ fn Merge.combine(self, take key: Key, take found: List<Found>) -> History {
     version = each.revision.version
     if history.found.last() is some(first) and first.revision.version == version {
       if first.revision != each.revision {
-        names = "{@inputs[first.source].name} and {@inputs[each.source].name}"
-        fail Conflict { message: "{names} disagree about version {version} of {word(history.key)}" }
+        (earlier, later) = (@inputs[first.source].name, @inputs[each.source].name)
+        fail Conflict.between(earlier, later, history.key, version)
       }
 
       history.repeats.push(each)

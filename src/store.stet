@@ -4,14 +4,19 @@ import file_trees
 import io
 import system
 import ./numbering { Numbering }
-import ./tables { Unreadable }
+import ./tables { Table, Unreadable }
 
 // A file or folder in a store. `place` is its absolute path with no links, so two spellings of it
 // have one place, but a hard link has another. `name` is what the user is shown.
 pub data Member { name: Text, place: Text, is_folder: Bool = false }
 
 // A name may pass through more links than the system will follow at once, so this goes by place.
-pub fn Member.path(self) -> Path { system.any_path(@place) }
+fn Member.path(self) -> Path { system.any_path(@place) }
+
+pub fn Member.open(self) -> Table fails Unreadable {
+  file = io.open(@path()) catch e { fail unreadable(@name, e.reason) }
+  Table.of_file(io.File.of(file.into_handle(), @name), @name)
+}
 
 pub type Store {
   pub readonly left_out: List<Member>,  // The tables that aren't inputs, in byte order of name.

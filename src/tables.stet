@@ -1,8 +1,9 @@
 // Reads a table file. Only its directory and one block at a time are kept in memory.
 import io
 import ./blocks { Damage }
-import ./directory { Directory, footer_size }
+import ./directory { Directory, IndexEntry, footer_size }
 import ./entries { Row, Span }
+import ./outline { Outline }
 
 // A table or a store that can't be read, or is damaged.
 pub data Unreadable { message: Text }
@@ -15,14 +16,24 @@ pub type Table {
 }
 
 pub fn Table.open(path: Path, name: Str) -> Table fails Unreadable {
-  reading(name, () => {
-    file = io.open(path)
+  Table.of_file(reading(name, () => io.open(path)), name)
+}
+
+pub fn Table.of_file(take file: io.File, name: Str) -> Table fails Unreadable {
+  (size, contents) = reading(name, () => {
     size = file.size()
     footer_offset = Size.of(size - footer_size) else fail Damage.not_a_table
     footer = directory.decode_footer(read_part(file, footer_offset, footer_size), footer_offset)
     bytes = read_part(file, footer.directory_offset, footer_offset - footer.directory_offset)
-    Table { name, size, directory: directory.decode(bytes, footer), file }
+    (size, directory.decode(bytes, footer))
   })
+
+  Table { name, size, directory: contents, file }
+}
+
+// Reads one of its blocks, but not the values in it.
+pub fn Table.outline(self, entry: IndexEntry) -> List<Outline> fails Unreadable {
+  reading(@name, () => outline.read_block(@file, entry))
 }
 
 // A position among one table's rows.
