@@ -36,5 +36,5 @@ None.
 - A store's table is named by FOLDER as typed, less any slashes at its end, then one slash and the path below. If links give it several names, the first in byte order that passes through no folder twice is used.
 - What a killed run left isn't one of the store's tables, even if a link in the store leads to it. Anything else that ends in `.sst` and isn't a folder is taken for a table, so a pipe with such a name stops the merge.
 - Every name of the form DIGITS.sst in the store's folders counts for the numbering, however long, and even if it's a folder or a second link to a table.
-- `--store` is refused if it's given twice, since ignoring one folder could bring its deleted data back.
+- With `--store`, an option that takes one value is refused if it's given twice, since ignoring a store could bring its deleted data back. Without it, the last value wins.
 - Every left-out block that may hold a key beneath an input's deletion is needed, even if that deletion stays anyway. For `explain --key`, that's just the deletions that it prints.

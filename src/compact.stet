@@ -117,7 +117,7 @@ fn kept_row(take ruling: Ruling, plan: Plan, verdicts: RangeVerdicts) -> Row {
     }
   }
 
-  ruling.into_row()
+  ruling.into_row(plan.findings)
 }
 
 // The folder appears whole or not at all. Returns the lines of a report on it.
@@ -130,8 +130,12 @@ pub fn compact(plan: Plan, target_size: Int, folder: Path) -> List<Text> {
   }
 
   var report = List<Text>()
+  if plan.store is some(store) {
+    report.push("left out {store.left_out.size.with_noun("table", "tables")}")
+  }
+
   file_trees.save_tree_with(folder, options, (edit tree) => {
-    report = write_tables(plan, target_size, edit tree)
+    report += write_tables(plan, target_size, edit tree)
   })
 
   report
@@ -139,7 +143,8 @@ pub fn compact(plan: Plan, target_size: Int, folder: Path) -> List<Text> {
 
 fn write_tables(plan: Plan, target_size: Int, edit tree: TreeWriter) -> List<Text> {
   var survivors = Survivors(plan), splitter = Splitter(target_size), summaries = List<Text>()
-  var pending = survivors.next(), numbering = Numbering()
+  var pending = survivors.next()
+  var numbering = if plan.store is some(store) { copy store.numbering } else { Numbering() }
   while pending is not none {
     name = numbering.next_name()
     tree.add_file(name, mode: 0o600, write => {

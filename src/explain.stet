@@ -1,5 +1,6 @@
 // Says in words why each entry is kept or dropped.
 import ./entries { Key, Span, Version, latest }
+import ./findings { Held }
 import ./merge { Conflict, Found }
 import ./notation { word }
 import ./omitted { KeyRange }
@@ -15,7 +16,7 @@ pub fn explain<E>(plan: Plan, only: Key?, print: fn(Str) fails E | Unreadable | 
     verdict = judged else continue
     entry = notation.range_line(plan.ranges[position])
     sources = plan.range_sources[position]
-    print(line(verdict.keeps(), entry, plan.inputs[sources[0]].name, range_reason(verdict)))
+    print(line(verdict.keeps(), entry, plan.inputs[sources[0]].name, range_reason(plan, verdict)))
     for source in sources[1..] {
       print(line(false, entry, plan.inputs[source].name, repeat_reason(plan, sources[0])))
     }
@@ -34,7 +35,11 @@ fn key_lines(plan: Plan, ruling: Ruling) -> List<Text> {
     found = history.found[position]
     entry = point_text(history.key, found)
     name = plan.inputs[found.source].name
-    lines.push(line(ruling.verdicts[at].keeps(), entry, name, point_reason(plan, ruling, at)))
+    if ruling.saved_by(at, plan.findings) is some(held) {
+      lines.push(line(true, entry, name, held_reason(plan, held)))
+    } else {
+      lines.push(line(ruling.verdicts[at].keeps(), entry, name, point_reason(plan, ruling, at)))
+    }
 
     while history.repeats.get(next_repeat) is some(repeat) and repeat.revision == found.revision {
       lines.push(
@@ -69,19 +74,29 @@ fn point_reason(plan: Plan, ruling: Ruling, at: Size) -> Text {
       :range(position) =>
         "{notation.range_line(plan.ranges[position])} hides it before any snapshot reads it"
     }
-    :hides_nothing => nothing_to_hide
+    :hides_nothing => nothing_to_hide(plan)
   }
 }
 
-fn range_reason(verdict: RangeVerdict) -> Text {
+fn range_reason(plan: Plan, verdict: RangeVerdict) -> Text {
   match verdict {
     :over_omitted(file) => omitted_reason(file)
     :hides_value(key, version) => "it hides version {version} of {word(key)}, which is kept"
-    :hides_nothing => nothing_to_hide
+    :over_held(held) => held_reason(plan, held)
+    :hides_nothing => nothing_to_hide(plan)
   }
 }
 
-const nothing_to_hide = "no kept value needs it, and no omitted file is beneath it"
+fn nothing_to_hide(plan: Plan) -> Text {
+  lack = if plan.store is none { "is" } else { "has an older value" }
+  "no kept value needs it, and no omitted file {lack} beneath it"
+}
+
+fn held_reason(plan: Plan, held: Held) -> Text {
+  store = plan.store else panic("the value was found in it")
+  file = store.left_out[held.file].name
+  "the omitted file {file} holds version {held.version} of {word(held.key)}"
+}
 
 fn omitted_reason(file: KeyRange) -> Text {
   "the omitted file with keys {word(file.first)} to {word(file.last)} might hold an older value"

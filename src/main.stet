@@ -14,7 +14,7 @@ import ./notation
 import ./omitted { KeyRange, Omitted }
 import ./plan { Plan }
 import ./snapshots { Snapshots }
-import ./store
+import ./store { Store }
 import ./tables { Table }
 
 // The only writes are those that create a new private table, or a new folder of tables.
@@ -55,12 +55,14 @@ data Compact {
   out: cli.File,  // the folder to create
   snapshots: List<Version>,  // a snapshot that readers still need
   omitted: List<OmittedRange>,  // the first and last keys of a file that's left out
+  store: cli.File?,  // the folder in which to find the tables that are left out
   target_size: SizeArgument = SizeArgument { bytes: 64 << 20 },  // the size at which a table ends
 }
 
 data Explain {
   snapshots: List<Version>,     // a snapshot that readers still need
   omitted: List<OmittedRange>,  // the first and last keys of a file that's left out
+  store: cli.File?,             // the folder in which to find the tables that are left out
   key: KeyArgument?,            // explain only what bears on this key
 }
 
@@ -78,11 +80,15 @@ Compact is cli.Cli {
   out as "-o --out FOLDER",
   snapshots as "-s --snapshot VERSION",
   omitted as "--omit FIRST LAST",
+  store as "--store FOLDER",
   target_size as "-t --target-size SIZE"
 }
 
 Explain is cli.Cli {
-  snapshots as "-s --snapshot VERSION", omitted as "--omit FIRST LAST", key as "-k --key KEY"
+  snapshots as "-s --snapshot VERSION",
+  omitted as "--omit FIRST LAST",
+  store as "--store FOLDER",
+  key as "-k --key KEY"
 }
 
 Get is cli.Cli { snapshot as "-s --snapshot VERSION" }
@@ -140,20 +146,27 @@ fn open_plan(files: Files, snapshots: [Version], omitted: [OmittedRange]) -> Pla
   Plan(files.map(open_table), Snapshots(snapshots), Omitted(ranges))
 }
 
+fn find_store(folder: cli.File, inputs: Files) -> Store {
+  Store.find(folder.path(), folder.text(), inputs.map(file => (file.path(), Text(file.text()))))
+}
+
 fn print_line(line: Str) { Console.print(line) }
 
 fn run(command: Command) {
   match command {
     :compact(files, options) => {
-      planned = open_plan(files, options.snapshots, options.omitted)
+      var planned = open_plan(files, options.snapshots, options.omitted)
       for file in files { refuse_leftover(file) }
+      if options.store is some(folder) { planned.look_in(find_store(folder, files), only: none) }
       for line in compact.compact(planned, options.target_size.bytes, options.out.path()) {
         print_line(line)
       }
     }
     :explain(files, options) => {
-      planned = open_plan(files, options.snapshots, options.omitted)
-      explain.explain(planned, options.key?.bytes, print_line)
+      var planned = open_plan(files, options.snapshots, options.omitted)
+      only = options.key?.bytes
+      if options.store is some(folder) { planned.look_in(find_store(folder, files), only) }
+      explain.explain(planned, only, print_line)
     }
     :get(key, files, options) =>
       get(key, files.map(open_table), options.snapshot else entries.latest)
@@ -170,8 +183,20 @@ fn report(exit_code: u8, message: Str) -> u8 {
   io.report(exit_code, "sst: {system.unquoted_line(message)}")
 }
 
+// A repeated option's last value usually wins, but ignoring a store could bring deleted data back.
+fn read_command() -> Command {
+  command = cli.read<Command>("sst")
+  has_store = match command {
+    :compact(_, options) => options.store is not none
+    :explain(_, options) => options.store is not none
+    else => false
+  }
+
+  if has_store { cli.read<Command>("sst", reject_repeats: true) } else { command }
+}
+
 fn main() -> u8 {
-  command = cli.read<Command>("sst") catch e { return cli.report(e) }
+  command = read_command() catch e { return cli.report(e) }
   run(command) catch e {
     return match e {
       Failure(failure) => report(failure.exit_code, failure.message)

@@ -822,3 +822,134 @@ test "a listing can't be the file that a killed pack left behind" with scenarios
     expect disk_files() == before
   })
 }
+
+const fruit_store: List<(Str, Str)> = [
+  (
+    "store/L1/000041.sst",
+    """
+      put apple 1 green
+      put date 0 raw
+      put fig 8 late
+      delete kiwi 1
+      put lime 9 tied
+      put plum 1 hard
+      put plum 2 soft
+      put plum 8 back
+      put quince 3 gold
+      put rye 6 dark
+      put t 1 edge
+      """,
+  ),
+  (
+    "store/000007.sst",
+    """
+      delete apple 4
+      put apple 5 red
+      delete cherry 4
+      put date 1 dry
+      delete date 6
+      delete fig 6
+      delete plum 4
+      delete-range k m 9
+      delete-range q s 7
+      delete-range s t 7
+      """,
+  ),
+]
+
+fn with_fruit_store(scene: fn()) {
+  with_tables(fruit_store, () => {
+    write_file("store/LOCK", "")
+    write_file("store/L1/notes.txt", "Not a table.\n")
+    scene()
+  })
+}
+
+test "explain names the older value in the store that saves a deletion" with scenarios {
+  needless = "no kept value needs it, and no omitted file has an older value beneath it"
+  holds = "the omitted file store/L1/000041.sst holds"
+  with_fruit_store(() => {
+    expect output_of("explain store/000007.sst --store {each("store", "store/")} --snapshot 3") == [
+      "drop delete-range k m 9 in store/000007.sst: {needless}",
+      "keep delete-range q s 7 in store/000007.sst: {holds} version 3 of quince",
+      "drop delete-range s t 7 in store/000007.sst: {needless}",
+      "keep delete apple 4 in store/000007.sst: {holds} version 1 of apple",
+      "keep put apple 5 in store/000007.sst: the latest state reads it",
+      "drop delete cherry 4 in store/000007.sst: {needless}",
+      "keep put date 1 in store/000007.sst: snapshot 3 reads it",
+      "keep delete date 6 in store/000007.sst: it hides version 1, which is kept",
+      "drop delete fig 6 in store/000007.sst: {needless}",
+      "keep delete plum 4 in store/000007.sst: {holds} version 2 of plum",
+    ]
+  })
+}
+
+test "--omit still works beside --store" with scenarios {
+  input = "./store/L1/../000007.sst"
+  reason = "the omitted file with keys l to l might hold an older value"
+  with_fruit_store(() => {
+    expect output_of("explain {input} --store store/ --omit l l --key kiwi")
+      == ["keep delete-range k m 9 in {input}: {reason}"]
+  })
+}
+
+test "compact keeps what the store needs, and numbers its tables on from the store's"
+    with scenarios {
+  out = each("merged", "store/L1/merged")
+  with_fruit_store(() => {
+    expect output_of("compact ./store/000007.sst --store store/ --snapshot 3 --out {out}") == [
+      "left out 1 table",
+      "000042.sst: 80 bytes, keys apple to plum in 1 block, 1 range deletion",
+      "kept 6 entries in 1 table, and dropped 4",
+    ]
+    expect output_of("dump {out}/000042.sst") == [
+      "delete-range q s 7",
+      "delete apple 4",
+      "put apple 5 red",
+      "put date 1 dry",
+      "delete date 6",
+      "delete plum 4",
+    ]
+  })
+}
+
+test "a store may have no other table, and no numbers" with scenarios {
+  with_tables([("s/a.sst", "put a 1 x\ndelete b 2")], () => {
+    expect output_of("compact s/a.sst s/a.sst --store s -o merged") == [
+      "left out 0 tables",
+      "000001.sst: 37 bytes, keys a to a in 1 block, 0 range deletions",
+      "kept 1 entry in 1 table, and dropped 3",
+    ]
+  })
+}
+
+test "a fault in the store is named, and leaves nothing behind" with scenarios {
+  with_fruit_store(() => {
+    (folder, message) = match each(0..5) {
+      0 => ("store/L1", "store/000007.sst: it isn't one of the tables of the store store/L1")
+      1 => ("store/LOCK", "store/LOCK: it isn't a folder")
+      2 => ("shop", "shop: no such file or folder")
+      3 => {
+        write_file("store/L2/000050.sst", "This is a page of notes, and not a table at all.\n")
+        ("store", "store/L2/000050.sst: it isn't a table, or its end is missing")
+      }
+      else => {
+        write_file("store/rival.sst", listing.pack("put date 6 x"))
+        ("store", "store/000007.sst and store/rival.sst disagree about version 6 of date")
+      }
+    }
+
+    before = disk_files()
+    command = each("compact --out again", "explain", "explain --key date")
+    expect run_command("{command} store/000007.sst --store {folder} -s 3") == refusal(2, message)
+    expect disk_files() == before
+  })
+}
+
+test "a second store is refused, and not ignored" with scenarios {
+  with_fruit_store(() => {
+    command = each("explain", "compact -o merged")
+    expect run_command("{command} store/000007.sst --store store/L1 --store store")
+      == refusal(2, "--store was given twice (see --help)")
+  })
+}

@@ -2,11 +2,14 @@
 // here, so that they can't disagree.
 import ./coverage { Coverage }
 import ./entries { RangeDeletion, Span }
+import ./findings { Findings }
 import ./merge { Conflict, Merge }
 import ./omitted { Omitted }
 import ./range_verdicts { RangeVerdicts }
 import ./ruling { Ruling }
 import ./snapshots { Snapshots }
+import ./store { Store }
+import ./survey
 import ./tables { Table, Unreadable }
 
 pub type Plan {
@@ -15,6 +18,8 @@ pub type Plan {
   pub readonly omitted: Omitted,
   pub readonly ranges: List<RangeDeletion>,      // Sorted, with no repeats.
   pub readonly range_sources: List<List<Size>>,  // The inputs that hold each of those.
+  pub readonly store: Store? = none,
+  pub readonly findings: Findings = Findings {},
 }
 
 pub fn Plan.new(
@@ -38,6 +43,13 @@ pub fn Plan.new(
   ranges = holders.keys().sorted()
   range_sources = ranges.map(range => holders.get(range) else panic("it's one of the map's keys"))
   Plan { inputs, snapshots, omitted, ranges, range_sources }
+}
+
+// Keeps the deletions that the store's other tables need. If only one key is given, the plan can
+// then only be asked about that key.
+pub fn Plan.look_in(edit self, take found: Store, only: [u8]?) {
+  @findings = survey.look_beneath(@inputs, @ranges, found.left_out, only)
+  @store = found
 }
 
 pub type Rulings { pub readonly plan: read Plan, merge: Merge, coverage: Coverage }
@@ -69,9 +81,11 @@ pub fn Plan.judge_ranges(self, only: [u8]?) -> RangeVerdicts {
   claim if succeeds and only is none { result.protect(@ranges, @omitted) }
 
   var verdicts = RangeVerdicts(@ranges, @snapshots, @omitted, only)
-  if verdicts.start == verdicts.end { return verdicts }
-  span = Span { start: verdicts.start, end: verdicts.end }
-  for ruling in @rulings(span) { verdicts.hear(ruling) }
+  if verdicts.start != verdicts.end {
+    span = Span { start: verdicts.start, end: verdicts.end }
+    for ruling in @rulings(span) { verdicts.hear(ruling) }
+  }
 
+  verdicts.save(@ranges, @findings)
   verdicts
 }

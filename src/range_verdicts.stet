@@ -1,19 +1,25 @@
 // Decides which range deletions survive. One is kept whole if any key needs it.
 import ./entries { Key, RangeDeletion, Version }
+import ./findings { Findings, Held }
 import ./omitted { KeyRange, Omitted }
 import ./ruling { Ruling }
 import ./snapshots { Snapshots }
 
-pub type RangeVerdict = over_omitted(KeyRange) | hides_value(Key, Version) | hides_nothing
+pub type RangeVerdict =
+  | over_omitted(KeyRange)
+  | hides_value(Key, Version)
+  | over_held(Held)
+  | hides_nothing
 
 pub fn RangeVerdict.keeps(self) -> Bool {
   match self {
-    :over_omitted(_) | :hides_value(_, _) => true
+    :over_omitted(_) | :hides_value(_, _) | :over_held(_) => true
     :hides_nothing => false
   }
 }
 
-// The verdicts are final once they've heard the ruling on each key from `start` up to `end`.
+// The verdicts are final once they've heard the ruling on each key from `start` up to `end`, and
+// then saved what a store needs.
 pub type RangeVerdicts {
   pub readonly by_position: List<RangeVerdict?>,  // It's none for one that isn't asked about.
   pub readonly start: Key = [],
@@ -93,6 +99,16 @@ pub fn RangeVerdicts.hear(edit self, ruling: Ruling) {
     (:range(position), :hides_value(value)) = (origin, ruling.verdicts[at]) else continue
     if @by_position[position] is some(:hides_nothing) {
       @by_position[position] = :hides_value(ruling.history.key, ruling.timeline[value].version)
+    }
+  }
+}
+
+// Keeps those that would be dropped, but have an older value beneath them in a left-out table.
+pub fn RangeVerdicts.save(edit self, ranges: [RangeDeletion], findings: Findings) {
+  for position, range in ranges {
+    if @by_position[position] is some(:hides_nothing)
+        and findings.beneath_range(range) is some(held) {
+      @by_position[position] = :over_held(held)
     }
   }
 }

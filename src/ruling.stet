@@ -3,6 +3,7 @@ part ruling_lemmas
 
 import ./coverage { Coverage }
 import ./entries { RangeDeletion, Revision, Row, Version, is_oldest_first }
+import ./findings { Findings, Held }
 import ./merge { Found, History }
 import ./omitted { Omitted }
 import ./reads { is_hidden, is_read }
@@ -69,8 +70,15 @@ fn timeline_of(
   (timeline, origins)
 }
 
-// Returns the key, and those of its revisions that are kept.
-pub fn Ruling.into_row(take self) -> Row {
+// If the verdict on this revision's event drops it, but it's a deletion with an older value beneath
+// it in a left-out table, returns that value. The other events keep their verdicts.
+pub fn Ruling.saved_by(self, at: Size, findings: Findings) -> read Held? {
+  if @verdicts[at].keeps() or not @timeline[at].is_deletion { return none }
+  findings.beneath_delete(@history.key, @timeline[at].version)
+}
+
+// Returns the key, and those of its revisions that are kept or saved.
+pub fn Ruling.into_row(take self, findings: Findings) -> Row {
   proved require @is_in_order()
 
   claim result.key == old @history.key and is_oldest_first(result.revisions)
@@ -91,7 +99,8 @@ pub fn Ruling.into_row(take self) -> Row {
       }
     }
 
-    if origin is :point(position) and @verdicts[at].keeps() {
+    if origin is :point(position)
+        and (@verdicts[at].keeps() or @saved_by(at, findings) is not none) {
       edit revision = @history.found[position].revision
       revisions.push(Revision { version: revision.version, value: revision.value.take() })
     }
