@@ -443,9 +443,10 @@ fn run_trial(writes: [Write], stamps: [Stamp], scale: Scale, target_size: Int) -
   var files = List<(Text, List<Fact>)>(), arguments = List<Text>()
   for home in Home.all[..3] {
     facts = model.facts_in(writes, home, scale)
-    write_file(home.name, packed(facts))
-    files.push((home.name, facts))
-    arguments.push(home.name)
+    name = "store/{home.name}.sst"
+    write_file(name, packed(facts))
+    files.push((name, facts))
+    arguments.push(name)
   }
 
   snapshots = stamps.map(stamp => scale.version(stamp))
@@ -522,6 +523,10 @@ fn Trial.expect_true_explanation(self) {
       == facts.map(fact => fact.name()).sorted()
   }
 
+  @expect_true_counts()
+}
+
+fn Trial.expect_true_counts(self) {
   kept = @explained_as_kept().size
   counts = @report[@report.size - 1].words().filter_map(word => word.to_int())
   expect counts == [kept, @outputs.size, @explanation.size - kept]
@@ -625,7 +630,8 @@ fn try_crowded_merge(seed: Int, is_bulky: Bool) {
     trial.expect_every_rule()
 
     key = model.keys[rng.below(model.keys.size)]
-    found = run_command("get '{key}' first second third -s {trial.evidence.snapshots[0]}").stdout
+    inputs = trial.arguments[..3].join(" ")
+    found = run_command("get '{key}' {inputs} -s {trial.evidence.snapshots[0]}").stdout
     expect found
       == (model.value_at(trial.evidence.inputs(), key, trial.evidence.snapshots[0])
           .map(value => "{value}\n")
@@ -951,5 +957,111 @@ test "a second store is refused, and not ignored" with scenarios {
     command = each("explain", "compact -o merged")
     expect run_command("{command} store/000007.sst --store store/L1 --store store")
       == refusal(2, "--store was given twice (see --help)")
+  })
+}
+
+// Tries a generated merge without --store, and then with it. The last of the left-out tables is
+// outside the store, and is given by --omit both times.
+fn try_merge_in_store(writes: [Write], stamps: [Stamp], scale: Scale, target_size: Int) {
+  settled = model.settled(writes)
+  outside = settled.filter(write => write.home is not :left_out | :also_left_out)
+  plain = run_trial(outside, stamps, scale, target_size)
+  left_out: List<(Text, List<Fact>)> = [
+    ("store/L1/41.sst", model.facts_in(settled, :left_out, scale)),
+    ("store/L1.sst", model.facts_in(settled, :also_left_out, scale)),
+  ]
+
+  for (name, facts) in left_out { write_file(name, packed(facts)) }
+  arguments = plain.arguments + ["--store store"]
+  explanation = output_of("explain {arguments.join(" ")}").map(line => plain.evidence.parse(line))
+  expect explanation == plain.explanation.map(remark => remark.within(left_out))
+
+  report = output_of("compact {arguments.join(" ")} -o store/new -t {target_size}")
+  expect report[0] == "left out 2 tables"
+  var outputs = List<List<Fact>>()
+  for number in 42..40 + report.size {
+    name = "store/new/0000{number}.sst"
+    outputs.push(output_of("dump {name}").map(line => model.parse(line)))
+    scenarios.remove_file(name)
+  }
+
+  in_store = left_out.flat_map(each => each.1)
+  trial = Trial {
+    ..plain,
+    arguments,
+    left_out: plain.left_out + [in_store],
+    outputs,
+    report,
+    evidence: Evidence { ..plain.evidence, merged: outputs.flat_map(facts => facts) },
+    explanation,
+  }
+
+  for key in model.keys {
+    trial.expect_same_reads(key)
+    trial.expect_same_explanation(key)
+    expect outputs.count(facts => facts.any(fact => fact.bears_on(key))) <= 1
+    expect model.entries_on(trial.explained_as_kept(), key)
+      == model.entries_on(trial.evidence.merged, key)
+  }
+
+  trial.expect_true_counts()
+  trial.expect_inputs_unchanged()
+}
+
+test "a merge in a store keeps and explains just what the model says" (
+  writes: List<Write>,
+  snapshots: List<Stamp>,
+  scale: Scale,
+  target_size: u8,
+) with scenarios {
+  with_tables([], () => try_merge_in_store(writes, snapshots, scale, Int(target_size) + 1))
+}
+
+test "so does a merge in a crowded store" with scenarios {
+  set_time_limit(120s)
+  var rng = random.new(u64(each(0..300)))
+  is_bulky = rng.below(5) == 0
+  var writes = List.filled_by(5 + rng.below(25), _ => draw_write(edit rng, Home.all[..3], false))
+  writes += List.filled_by(rng.below(30), _ => draw_write(edit rng, Home.all[3..5], is_bulky))
+  writes += List.filled_by(
+    [0, 0, 1, 2][rng.below(4)],
+    _ => draw_write(edit rng, Home.all[5..], false),
+  )
+  snapshots: List<Stamp> = List.filled_by(rng.below(4), _ => Stamp(rng.below(13)))
+  scale = Scale.all[rng.below(2)]
+  with_tables([], () => try_merge_in_store(writes, snapshots, scale, 1 + rng.below(120)))
+}
+
+const store_merge = "compact store/000007.sst --store store -s 3 -t 1 -o store/merged"
+
+test "whatever fails, a folder inside the store is whole or missing" with scenarios {
+  with_fruit_store(() => check_all_or_nothing(store_merge))
+}
+
+test "a read of the store that fails at any point stops the merge" with scenarios {
+  with_fruit_store(() => {
+    command = "explain store/000007.sst --store store -s 3"
+    whole = run_command(command)
+    var refusals = 0
+    for call in 0..100 {
+      scenarios.main_host().edit_disk((edit disk) => { disk.failing_calls = [call] })
+      ended = run_command(command)
+      if ended.exit_code == 2 { refusals += 1 } else { expect ended == whole }
+    }
+
+    // It has to open two tables, and read the footer, directory and block of each.
+    expect refusals >= 8
+  })
+}
+
+test "what a killed merge or pack left in the store isn't one of its tables" with scenarios {
+  with_fruit_store(() => {
+    write_file("listing", "put cherry 1 x")
+    _ = leftover_of(each(store_merge, "pack listing -o store/000099.sst"))
+    expect output_of("compact store/000007.sst --store store -s 3 -o store/merged") == [
+      "left out 1 table",
+      "000042.sst: 80 bytes, keys apple to plum in 1 block, 1 range deletion",
+      "kept 6 entries in 1 table, and dropped 4",
+    ]
   })
 }

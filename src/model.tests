@@ -79,10 +79,7 @@ pub fn facts_in(writes: [Write], home: Home, scale: Scale) -> List<Fact> {
       end = if other > write.spot { keys[2 * other] } else { keys[2 * write.spot + 1] }
       facts.push_unique(Fact { key, end, version })
     } else {
-      original = writes.first_where(each => {
-        (each.spot, each.stamp) == (write.spot, write.stamp) and each.kind is :put | :delete
-      }) else panic("the write itself is one")
-
+      original = original_of(write, writes)
       value = "k{write.spot}v{version}{".".repeat(if original.is_bulky { 16_384 } else { 0 })}"
       facts.push_unique(Fact {
         key,
@@ -93,6 +90,20 @@ pub fn facts_in(writes: [Write], home: Home, scale: Scale) -> List<Fact> {
   }
 
   facts
+}
+
+// Makes those copies, so that the files still agree if some of the writes are then taken away.
+pub fn settled(writes: [Write]) -> List<Write> {
+  writes.map(write => {
+    if write.kind is :delete_range(_) { return write }
+    Write { ..original_of(write, writes), home: write.home }
+  })
+}
+
+fn original_of(write: Write, writes: [Write]) -> Write {
+  writes.first_where(each => {
+    (each.spot, each.stamp) == (write.spot, write.stamp) and each.kind is :put | :delete
+  }) else panic("the write itself is one")
 }
 
 // The newest entry that the snapshot sees decides. A range deletion loses a tie.

@@ -112,3 +112,23 @@ fn Evidence.omitted_beneath(self, deletion: Fact) -> List<(Text, Text)> {
 fn Evidence.reads(self, facts: [Fact]) -> List<Text?> {
   model.keys.flat_map(key => @snapshots.map(snapshot => model.value_at(facts, key, snapshot)))
 }
+
+// What a line of an explanation becomes with --store, given each left-out table's name and entries.
+pub fn Remark.within(self, left_out: [(Text, List<Fact>)]) -> Remark {
+  if @is_kept or @fact.value is not none or @reason.starts_with("it repeats") { return self }
+  older = left_out.flat_map(((file, facts)) => {
+    facts
+      .filter(fact => fact.value is not none and @fact.bears_on(fact.key))
+      .filter(fact => fact.version < @fact.version)
+      .map(fact => (fact.key, model.latest - fact.version, file))
+  })
+
+  if older.min() is some((key, age, file)) {
+    reason = "the omitted file {file} holds version {model.latest - age} of {key}"
+    return Remark { ..self, is_kept: true, reason }
+  }
+
+  if not @reason.starts_with("no kept value needs it") { return self }
+  reason = "no kept value needs it, and no omitted file has an older value beneath it"
+  Remark { ..self, reason }
+}
