@@ -23,6 +23,7 @@ type Survivors {
   tally: Tally,
 }
   claim @verdicts.protect(@rulings.plan.ranges, @rulings.plan.omitted)
+  claim @verdicts.heed(@rulings.plan.ranges, @rulings.plan.findings)
 
 fn Survivors.new(plan: Plan) -> Survivors {
   verdicts = plan.judge_ranges(only: none)
@@ -56,6 +57,7 @@ Survivors is Iterator {
 fn kept_row(take ruling: Ruling, plan: Plan, verdicts: RangeVerdicts) -> Row {
   proved require ruling.is_sound(plan.ranges, plan.snapshots, plan.omitted)
   proved require verdicts.protect(plan.ranges, plan.omitted)
+  proved require verdicts.heed(plan.ranges, plan.findings)
 
   // The verdicts come from an earlier pass over the files, which a proof can't tie to this one.
   require verdicts.keep_all_for(ruling)
@@ -67,12 +69,21 @@ fn kept_row(take ruling: Ruling, plan: Plan, verdicts: RangeVerdicts) -> Row {
   // A table with a row in any other order would be refused as damaged.
   claim is_oldest_first(result.revisions)
 
-  // Each retained snapshot reads the same as before, whatever else the omitted files hold.
+  // Each retained snapshot reads the same as before, whatever else the omitted files hold, and
+  // whatever a store's other tables hold if their older values were found.
   claim every snapshot: Version {
     every others: List<Revision> {
       every other_ranges: List<RangeDeletion> {
         every value: Revision {
-          if plan.snapshots.retains(snapshot) and (is_omitted or others.is_empty()) {
+          if plan.snapshots.retains(snapshot)
+              and (is_omitted
+                or others.is_empty()
+                or plan.findings.account_for(
+                  others,
+                  history.key,
+                  history.revisions(),
+                  plan.ranges,
+                )) {
             is_read(
               value,
               result.revisions + others,
@@ -115,6 +126,12 @@ fn kept_row(take ruling: Ruling, plan: Plan, verdicts: RangeVerdicts) -> Row {
       plan.snapshots.retains(snapshot)
         and is_read(kept, history.revisions(), plan.ranges, history.key, snapshot)
     }
+  }
+
+  // A store adds nothing but deletions, each of which has an older value beneath it.
+  claim every kept in result.revisions {
+    (old ruling).keeps(kept)
+      or kept.value is none and plan.findings.beneath_delete(history.key, kept.version) is not none
   }
 
   ruling.into_row(plan.findings)

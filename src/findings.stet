@@ -1,5 +1,5 @@
 // What a store's left-out tables were found to hold beneath the inputs' deletions.
-import ./entries { Key, RangeDeletion, Version }
+import ./entries { Key, RangeDeletion, Revision, Version }
 
 // A value in a left-out table. `file` is that table's position, in byte order of their names.
 pub data Held { key: Key, version: Version, file: Size }
@@ -23,3 +23,26 @@ pub fn Findings.beneath_delete(self, key: [u8], version: Version) -> read Held? 
 
 // Returns the older value to name for an input's range deletion, if there's any.
 pub fn Findings.beneath_range(self, range: RangeDeletion) -> read Held? { @by_range.get(range) }
+
+// Whether something was found for each of a key's deletions that's newer than a value in `others`.
+pub spec fn Findings.account_for(
+  self,
+  others: [Revision],
+  key: [u8],
+  revisions: [Revision],
+  ranges: [RangeDeletion],
+) -> Bool {
+  every other in others {
+    other.value is none
+      or (every newer in revisions {
+        if newer.value is none and other.version < newer.version {
+          @beneath_delete(key, newer.version) is not none
+        }
+      })
+        and every range in ranges {
+          if range.covers(key) and other.version < range.version {
+            @beneath_range(range) is not none
+          }
+        }
+  }
+}

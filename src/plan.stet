@@ -78,7 +78,9 @@ pub Rulings is Iterator {
 // Judges all of the range deletions, or just those that cover one key. That can take a pass over
 // the keys beneath them, since a deletion's last key may be the only one that needs it.
 pub fn Plan.judge_ranges(self, only: [u8]?) -> RangeVerdicts {
-  claim if succeeds and only is none { result.protect(@ranges, @omitted) }
+  claim if succeeds and only is none {
+    result.protect(@ranges, @omitted) and result.heed(@ranges, @findings)
+  }
 
   var verdicts = RangeVerdicts(@ranges, @snapshots, @omitted, only)
   if verdicts.start != verdicts.end {

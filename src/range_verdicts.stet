@@ -105,6 +105,17 @@ pub fn RangeVerdicts.hear(edit self, ruling: Ruling) {
 
 // Keeps those that would be dropped, but have an older value beneath them in a left-out table.
 pub fn RangeVerdicts.save(edit self, ranges: [RangeDeletion], findings: Findings) {
+  proved require @by_position.size == ranges.size
+
+  claim @by_position.size == ranges.size
+  claim every position, before in old @by_position {
+    if before is some(:hides_nothing) and findings.beneath_range(ranges[position]) is some(held) {
+      @by_position[position] is some(:over_held(named)) and named == held
+    } else {
+      @by_position[position] == before
+    }
+  }
+
   for position, range in ranges {
     if @by_position[position] is some(:hides_nothing)
         and findings.beneath_range(range) is some(held) {
@@ -152,6 +163,13 @@ pub fn RangeVerdicts.keep_all_for(self, ruling: Ruling) -> Bool {
 pub spec fn RangeVerdicts.suit(self, ruling: Ruling) -> Bool {
   every position, verdict in @by_position {
     if ruling.needs(position) { verdict is not some(:hides_nothing) }
+  }
+}
+
+// Whether no range deletion is dropped if an older value was found beneath it.
+pub spec fn RangeVerdicts.heed(self, ranges: [RangeDeletion], findings: Findings) -> Bool {
+  every position, range in ranges {
+    if findings.beneath_range(range) is not none { @keep(position) }
   }
 }
 

@@ -79,10 +79,13 @@ pub fn Ruling.saved_by(self, at: Size, findings: Findings) -> read Held? {
 
 // Returns the key, and those of its revisions that are kept or saved.
 pub fn Ruling.into_row(take self, findings: Findings) -> Row {
-  proved require @is_in_order()
+  proved require @is_in_order() and @has_every_revision()
 
   claim result.key == old @history.key and is_oldest_first(result.revisions)
-  claim every revision: Revision { result.revisions.has(revision) == (old self).keeps(revision) }
+  claim every revision: Revision {
+    result.revisions.has(revision)
+      == ((old self).keeps(revision) or (old self).saves(revision, findings))
+  }
 
   spec whole = self
   var revisions = List<Revision>()
@@ -96,6 +99,13 @@ pub fn Ruling.into_row(take self, findings: Findings) -> Row {
     invariant every later in at..@origins.size {
       if revisions.last() is some(last) and @origins[later] is :point(position) {
         last.version < whole.history.found[position].revision.version
+      }
+    }
+
+    invariant every earlier in 0..at {
+      if whole.origins[earlier] is :point(position)
+          and whole.saves(whole.history.found[position].revision, findings) {
+        revisions.has(whole.history.found[position].revision)
       }
     }
 
@@ -122,6 +132,22 @@ pub spec fn Ruling.is_in_order(self) -> Bool {
   }
 }
 
+// Whether the timeline has an event for each revision, with its version and its kind.
+pub spec fn Ruling.has_every_revision(self) -> Bool {
+  @timeline.size == @origins.size
+    and @verdicts.size == @origins.size
+    and (every position in 0..@history.found.size {
+      any origin in @origins { origin is :point(each) and each == position }
+    })
+    and every at in 0..@origins.size {
+      if @origins[at] is :point(position) {
+        @history.found.get(position) is some(found)
+          and @timeline[at].version == found.revision.version
+          and @timeline[at].is_deletion == (found.revision.value is none)
+      }
+    }
+}
+
 pub spec fn Ruling.keeps(self, revision: Revision) -> Bool {
   any at in 0..@origins.size { @keeps_at(at, revision) }
 }
@@ -131,6 +157,13 @@ spec fn Ruling.keeps_at(self, at: Int, revision: Revision) -> Bool {
     and @history.found.get(position)?.revision == revision
     and @verdicts.get(at) is some(verdict)
     and verdict.keeps()
+}
+
+// Whether this is one of the key's deletions, and a left-out table has an older value beneath it.
+pub spec fn Ruling.saves(self, revision: Revision, findings: Findings) -> Bool {
+  @history.revisions().has(revision)
+    and revision.value is none
+    and findings.beneath_delete(@history.key, revision.version) is not none
 }
 
 // Whether the range deletion at this position has to stay, to hide a value of the key that's kept.
@@ -161,7 +194,8 @@ pub proof fn Ruling.needs_only_what_hides(
 
 // A merge leaves each retained read of the key unchanged, if it writes the revisions that the
 // ruling keeps, and the range deletions that the key needs or that are over an omitted file. It may
-// keep any of the others too. `others` and `other_ranges` are whatever the omitted files hold.
+// keep any other deletion too, and has to if that's above a value that no omitted range allows for.
+// `others` and `other_ranges` are whatever the files that are left out hold.
 pub proof fn Ruling.leaves_reads_unchanged(
   self,
   ranges: [RangeDeletion],
@@ -178,7 +212,9 @@ pub proof fn Ruling.leaves_reads_unchanged(
 
   require @is_sound(ranges, snapshots, omitted) and snapshots.retains(snapshot)
   require @is_obeyed(ranges, omitted, kept, kept_ranges)
-  require others.is_empty() or omitted.might_hold(key)
+  require if others.has(value) and value.value is not none {
+    omitted.might_hold(key) or @has_deletions_above(value.version, ranges, kept, kept_ranges)
+  }
 
   claim is_read(value, kept + others, kept_ranges + other_ranges, key, snapshot)
     == is_read(value, @history.revisions() + others, ranges + other_ranges, key, snapshot)
@@ -191,7 +227,7 @@ pub proof fn Ruling.leaves_reads_unchanged(
   }
 
   if not is_hidden(value.version, all, ranges, key, snapshot) { return }
-  if omitted.might_hold(key) {
+  if omitted.might_hold(key) or @has_deletions_above(value.version, ranges, kept, kept_ranges) {
     omitted_value_stays_hidden(
       self, ranges, snapshots, omitted, kept, kept_ranges, value.version, snapshot,
     )
@@ -208,12 +244,33 @@ pub spec fn Ruling.is_obeyed(
   kept: [Revision],
   kept_ranges: [RangeDeletion],
 ) -> Bool {
-  (every revision: Revision { kept.has(revision) == @keeps(revision) })
+  (every revision: Revision {
+    if @keeps(revision) { kept.has(revision) }
+  })
+    and (every revision in kept {
+      @keeps(revision) or (revision.value is none and @history.revisions().has(revision))
+    })
     and (every range in kept_ranges { ranges.has(range) })
     and every position, range in ranges {
       if @needs(position) or (range.covers(@history.key) and omitted.might_hold(@history.key)) {
         kept_ranges.has(range)
       }
+    }
+}
+
+// Whether these entries include each of the key's deletions that's newer than this version.
+pub spec fn Ruling.has_deletions_above(
+  self,
+  version: Version,
+  ranges: [RangeDeletion],
+  kept: [Revision],
+  kept_ranges: [RangeDeletion],
+) -> Bool {
+  (every newer in @history.revisions() {
+    if newer.value is none and version < newer.version { kept.has(newer) }
+  })
+    and every range in ranges {
+      if range.covers(@history.key) and version < range.version { kept_ranges.has(range) }
     }
 }
 

@@ -127,8 +127,8 @@ proof fn kept_event_hides(
   claim is_hidden(version, kept, kept_ranges, ruling.history.key, snapshot)
 }
 
-// Over an omitted file, every range deletion is kept, and so is the last event that a snapshot
-// sees.
+// Above a value that's left out, every range deletion is kept, and so is the last event that a
+// snapshot sees.
 proof fn omitted_value_stays_hidden(
   ruling: Ruling,
   ranges: [RangeDeletion],
@@ -142,7 +142,8 @@ proof fn omitted_value_stays_hidden(
   spec (key, timeline) = (ruling.history.key, ruling.timeline)
 
   require ruling.is_sound(ranges, snapshots, omitted) and snapshots.retains(snapshot)
-  require ruling.is_obeyed(ranges, omitted, kept, kept_ranges) and omitted.might_hold(key)
+  require ruling.is_obeyed(ranges, omitted, kept, kept_ranges)
+  require omitted.might_hold(key) or ruling.has_deletions_above(version, ranges, kept, kept_ranges)
   require is_hidden(version, ruling.history.revisions(), ranges, key, snapshot)
 
   claim is_hidden(version, kept, kept_ranges, key, snapshot)
@@ -152,5 +153,7 @@ proof fn omitted_value_stays_hidden(
   at = place_of(ruling, position)
   event_is_true(ruling, ranges, snapshots, omitted, at)
   last = timeline.find_last_where(event => event.version <= snapshot) else return
+  event_is_true(ruling, ranges, snapshots, omitted, last)
+  if not ruling.verdicts[last].keeps() { return }
   kept_event_hides(ruling, ranges, snapshots, omitted, kept, kept_ranges, last, version, snapshot)
 }
