@@ -128,10 +128,19 @@ fn kept_row(take ruling: Ruling, plan: Plan, verdicts: RangeVerdicts) -> Row {
     }
   }
 
-  // A store adds nothing but deletions, each of which has an older value beneath it.
+  // A store takes nothing away, and adds just the deletions that have an older value beneath them.
+  claim every revision in history.revisions() {
+    if (old ruling).keeps(revision) or (old ruling).saves(revision, plan.findings) {
+      result.revisions.has(revision)
+    }
+  }
+
   claim every kept in result.revisions {
     (old ruling).keeps(kept)
-      or kept.value is none and plan.findings.beneath_delete(history.key, kept.version) is not none
+      or kept.value is none
+        and plan.findings.beneath_delete(history.key, kept.version) is some(held)
+        and held.key == history.key
+        and held.version < kept.version
   }
 
   ruling.into_row(plan.findings)

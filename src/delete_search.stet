@@ -33,6 +33,8 @@ pub fn DeleteSearch.note(edit self, value: Held) fails Delete {
 
 // Returns the values to name for each key, oldest first.
 pub fn DeleteSearch.finish(take self) -> Map<Key, List<Held>> {
+  claim findings.are_filed_by_key(result)
+
   var by_key = Map<Key, List<Held>>()
   for at in 0..@deletes.size {
     if @found.swap_remove(at) is some(value) { by_key.get_or_insert(value.key, []).push(value) }

@@ -44,7 +44,7 @@ test "each delete gets the best of the older values of its key, and a tie is ref
     }
   }
 
-  found = Findings { by_key: search.finish() }
+  found = Findings(by_key: search.finish())
   for (key, version) in points {
     expect found.beneath_delete(key, version)
       == best_of(values.filter(value => value.key == key and value.version < version))
@@ -68,7 +68,7 @@ test "each range deletion gets the best of the older values that it covers" {
 
   values = draw_values(edit rng)
   for value in values { search.note(value) }
-  found = Findings { by_range: search.finish() }
+  found = Findings(by_range: search.finish())
   for range in ranges {
     expect found.beneath_range(range)
       == best_of(values.filter(value => range.covers(value.key) and value.version < range.version))

@@ -19,7 +19,7 @@ pub type Plan {
   pub readonly ranges: List<RangeDeletion>,      // Sorted, with no repeats.
   pub readonly range_sources: List<List<Size>>,  // The inputs that hold each of those.
   pub readonly store: Store? = none,
-  pub readonly findings: Findings = Findings {},
+  pub readonly findings: Findings = Findings(),
 }
 
 pub fn Plan.new(

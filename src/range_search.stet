@@ -10,6 +10,13 @@ pub type RangeSearch {
   found: List<Held?>,
   batch: List<Held> = [],
 }
+  claim are_beneath(@found, @ranges)
+
+spec fn are_beneath(found: [Held?], ranges: [RangeDeletion]) -> Bool {
+  found.size == ranges.size and every position, best in found {
+    if best is some(value) { value.is_beneath(ranges[position]) }
+  }
+}
 
 pub fn RangeSearch.new(ranges: [RangeDeletion]) -> RangeSearch {
   require ranges.is_sorted()
@@ -37,6 +44,8 @@ pub fn RangeSearch.note(edit self, value: Held) {
 
 // Returns the value to name for each range deletion that has any.
 pub fn RangeSearch.finish(take self) -> Map<RangeDeletion, Held> {
+  claim findings.are_beneath(result)
+
   @match_batch()
   var by_range = Map<RangeDeletion, Held>()
   for position, best in take @found {
@@ -60,7 +69,7 @@ fn RangeSearch.match_batch(edit self) {
 
     while waiting.peek() is some(newest) and value.version < ranges[newest].version {
       has_better = @found[newest] is some(best) and best.is_named_before(value)
-      if value.key < ranges[newest].end and not has_better { @found[newest] = value }
+      if ranges[newest].covers(value.key) and not has_better { @found[newest] = value }
       waiting.pop((a, b) => is_newer(ranges, a, b))
     }
   }

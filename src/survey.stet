@@ -40,7 +40,7 @@ pub fn look_beneath(
     }
   }
 
-  Findings { by_key: by_key.finish(), by_range: by_range.finish() }
+  Findings(by_key.finish(), by_range.finish())
 }
 
 fn deletes_in(inputs: [Table], take span: Span) -> List<Delete> {

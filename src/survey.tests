@@ -61,7 +61,7 @@ test "a question about one key reads nothing for the other keys' deletions" {
   var damaged = listing.pack("put m 1 x")
   damaged[2] = 'y'
   input = "delete a 5\ndelete m 5\ndelete-range k n 5"
-  expect survey(input, [damaged], "a".bytes) == Findings {}
+  expect survey(input, [damaged], "a".bytes) == Findings()
 }
 
 test "every directory is read, and a failure has the table's name" {
