@@ -1,7 +1,8 @@
 # Notes
 
 ## Open questions
-None.
+- Should `--replace` ever remove an input? It's refused for now, by rule 4, so a folder can't be compacted in place.
+- Should `--store` with `--replace` redo a merge whose folder is inside the store? It's refused for now, by rule 10, unless that folder is empty. Its tables are the store's, and nothing marks them as an earlier try rather than a level of live data. A folder outside the store can be redone freely.
 
 ## Rules that must always hold
 1. Every key reads the same after a merge as before it, at each retained snapshot and in the latest state.
@@ -16,6 +17,8 @@ None.
 10. With `--store`, and the new tables in place of the inputs, the whole store reads the same at every retained snapshot and in the latest state.
 11. `--store` saves no deletion from being dropped unless an older value is really beneath it.
 12. Moving the new tables into the store replaces no table.
+13. Once a merge with `--replace` has succeeded, its folder holds the new tables and nothing else.
+14. A merge that can't be finished leaves the old folder as it was. Not even a killed one leaves a mix of old and new tables there.
 
 ## Other rules
 - A version is a whole number from 0 to 2^64 - 1, and keys are ordered byte by byte. The order of the inputs doesn't change what's written.
@@ -27,7 +30,9 @@ None.
 - A table ends before the first new key after it reaches the target size, so one key's versions can make it larger. It also grows past the target while the range deletions that a cut would repeat outweigh its own contents.
 - The units of a size are powers of 1,024.
 - Output tables are numbered in the order of their keys, from 000001.sst unless `--store` finds a higher number. If nothing survives, the folder is empty.
-- The output must not exist, even as an empty folder, and the folder above it must. Swapping the new tables in for the old is left to the user.
+- Without `--replace`, the output must not exist, even as an empty folder. The folder above it always must. Swapping the new tables in for the inputs is left to the user.
+- `--replace` exits with 3 if the old folder holds an input or one of the store's tables, however it's named. A copy or a hard link is another file. Whatever isn't a plain DIGITS.sst is named first, then an input, then a left-out table.
+- The old folder is looked at before the merge, and again once the new tables are written, which is when its tables are counted. A folder that only appears during the merge isn't replaced.
 - A `compact` or `pack` that's killed leaves a hidden folder or file beside its output, which the next run into that name removes. So both refuse an input that is such a file or is inside such a folder, until it's moved.
 - `pack` reports a listing's first `incomplete-listing` line ahead of any other fault in it. As on any line, spaces around the word don't matter.
 - `info` reads only a table's directory, and `get` and `explain --key` only the blocks that may hold the key, so they don't notice damage or a contradiction elsewhere. To judge a range deletion over the key, `explain --key` may also read all the keys beneath it. `dump` and `explain` may print some lines before they meet damage.
