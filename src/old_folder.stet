@@ -2,8 +2,34 @@
 import io
 import system
 import ./numbering
+import ./store { Store }
 
 pub data InTheWay { message: Text }
+
+// Returns false if nothing is there to replace, and fails unless all that's there may go. The
+// inputs come with their names as they were typed.
+pub fn should_replace(folder: Path, inputs: [(Path, Text)], within: Store?) -> Bool
+    fails InTheWay | io.Error {
+  if count_tables(folder) is none { return false }
+  for (path, name) in inputs {
+    if store.is_in(path, folder) {
+      fail InTheWay { message: "{folder}: it can't be replaced, as it holds the input {name}" }
+    }
+  }
+
+  // The merge counts on the tables that it leaves out to stay in the store.
+  if within is some(found) {
+    for member in found.left_out {
+      if store.is_in(member.path(), folder) {
+        fail InTheWay {
+          message: "{folder}: it can't be replaced, as it holds the store's table {member.name}",
+        }
+      }
+    }
+  }
+
+  true
+}
 
 // Returns none if nothing is there, and fails unless it's a folder of tables and nothing else.
 // The tables aren't opened, so they may be damaged.

@@ -67,3 +67,39 @@ test "a folder that can't be listed isn't taken for a missing or empty one" {
   file_details.chmod("m", 0o300)
   expect count_tables("m") fails io.Error { reason: :denied, .. }
 }
+
+fn named(inputs: [Str]) -> List<(Path, Text)> {
+  inputs.map(input => (system.any_path(input), Text(input)))
+}
+
+test "a folder that holds an input can't be replaced, however either is spelled" {
+  add_files(["t", "a/m/1.sst"])
+  link("alias", "a/m/1.sst")
+  link("up", "a")
+  input = each("a/m/1.sst", "./a/m/../m//1.sst", "/here/a/m/1.sst", "alias", "up/m/1.sst")
+  folder = each("a/m", "/here/a/m", "up/m")
+  expect should_replace(system.any_path(folder), named(["t", input]), none) fails InTheWay {
+    message: "{folder}: it can't be replaced, as it holds the input {input}",
+  }
+}
+
+test "an input beside the folder isn't in it, and nor is a hard link" {
+  add_files(["m/1.sst", "m2/1.sst", "1.sst"])
+  file_details.make_hard_link("m/1.sst", "hard.sst")
+  inputs = named(["m2/1.sst", "m/../1.sst", "hard.sst"])
+  expect should_replace("m", inputs, none)
+  expect not should_replace("new", inputs, none)
+}
+
+test "a folder that holds one of the store's tables can't be replaced, even outside the store" {
+  add_files(["s/1.sst", "s/L1/2.sst", "far/3.sst", "farther/4.sst", "m/5.sst"])
+  io.make_folders("s/empty")
+  link("s/L2", "../far")
+  link("s/linked.sst", "../farther/4.sst")
+  inputs = named(["s/1.sst"])
+  found = Store.find("s", "s", inputs)
+  (folder, name) = each(("s/L1", "s/L1/2.sst"), ("far", "s/L2/3.sst"), ("farther", "s/linked.sst"))
+  message = "{folder}: it can't be replaced, as it holds the store's table {name}"
+  expect should_replace(system.any_path(folder), inputs, found) fails InTheWay { message }
+  expect should_replace("m", inputs, found) and should_replace("s/empty", inputs, found)
+}

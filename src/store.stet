@@ -11,7 +11,7 @@ import ./tables { Table, Unreadable }
 pub data Member { name: Text, place: Text, is_folder: Bool = false }
 
 // A name may pass through more links than the system will follow at once, so this goes by place.
-fn Member.path(self) -> Path { system.any_path(@place) }
+pub fn Member.path(self) -> Path { system.any_path(@place) }
 
 pub fn Member.open(self) -> Table fails Unreadable {
   file = io.open(@path()) catch e { fail unreadable(@name, e.reason) }
@@ -44,6 +44,13 @@ pub fn Store.find(folder: Path, name: Str, inputs: [(Path, Text)]) -> Store fail
 // Whether this place is, or is inside, what a killed save left behind.
 pub fn is_leftover(place: Str) -> Bool {
   place.split('/').any(name => file_trees.is_unfinished(name))
+}
+
+// Whether a file is directly in a folder, even if a link leads to it or the folder is mounted
+// twice. A file that's open, but has no name left, is in none.
+pub fn is_in(file: Path, folder: Path) -> Bool fails io.Error {
+  place = io.real_path(file) catch io.Error { reason: :missing, .. } { return false }
+  io.is_same_file(system.any_path(join(place.cut_last('/').0, "")), folder)
 }
 
 // Goes through the names in byte order, so whatever is reached twice has the first of its names.
