@@ -5,6 +5,7 @@ import ./entries { RangeDeletion, Revision, Row, Version, is_oldest_first }
 import ./listing
 import ./merge { Conflict }
 import ./numbering { Numbering }
+import ./old_folder
 import ./plan { Plan, Rulings }
 import ./range_verdicts { RangeVerdicts }
 import ./reads { is_read }
@@ -146,13 +147,15 @@ fn kept_row(take ruling: Ruling, plan: Plan, verdicts: RangeVerdicts) -> Row {
   ruling.into_row(plan.findings)
 }
 
-// The folder appears whole or not at all. Returns the lines of a report on it.
-pub fn compact(plan: Plan, target_size: Int, folder: Path) -> List<Text> {
+// The folder appears whole or not at all, and an old one stays until then. Returns the lines of a
+// report on it.
+pub fn compact(plan: Plan, target_size: Int, folder: Path, replaces: Bool) -> List<Text> {
   options = system.TreeOptions {
     max_total_bytes: Size.largest(),
     max_buffer_bytes: Size.largest(),
     max_entries: Size.largest(),
     mode: 0o666,  // The folder gets the usual permissions, but each table is added as private.
+    replace_target: replaces,
   }
 
   var report = List<Text>()
@@ -161,7 +164,13 @@ pub fn compact(plan: Plan, target_size: Int, folder: Path) -> List<Text> {
   }
 
   file_trees.save_tree_with(folder, options, (edit tree) => {
+    tree.add_folder("")  // Even a merge with no tables takes an old folder's place.
     report += write_tables(plan, target_size, edit tree)
+
+    // All that's in the old folder is about to go, and more may have come during a long merge.
+    if replaces and old_folder.count_tables(folder) is some(count) {
+      report.push("replaced {count.with_noun("old table", "old tables")}")
+    }
   })
 
   report

@@ -11,23 +11,26 @@ import ./explain
 import ./listing
 import ./merge
 import ./notation
+import ./old_folder
 import ./omitted { KeyRange, Omitted }
 import ./plan { Plan }
 import ./snapshots { Snapshots }
 import ./store { Store }
 import ./tables { Table }
 
-// The only writes are those that create a new private table, or a new folder of tables.
+// The only writes are those that create a new private table, or save a folder of tables.
 claim never uses files except [
   files.read,
   io.save_new_private,
   file_trees.save_tree_with,
   file_trees.TreeWriter.add_file,
+  file_trees.TreeWriter.add_folder,
 ]
 
 // Saving a folder can be told to replace an old one, which might hold the inputs.
-claim before file_trees.save_tree_with(_, options, _) {
-  not options.replace_target and not options.allow_empty_target
+claim before file_trees.save_tree_with(folder, options, _) {
+  not options.allow_empty_target
+    and (not options.replace_target or old_folder.should_replace(folder) returned true)
 }
 
 // No other user can read a table in that folder.
@@ -53,6 +56,7 @@ type OmittedRange = (KeyArgument, KeyArgument)
 
 data Compact {
   out: cli.File,  // the folder to create
+  replace: Bool,  // replace that folder if it holds only tables named DIGITS.sst
   snapshots: List<Version>,  // a snapshot that readers still need
   omitted: List<OmittedRange>,  // the first and last keys of a file that's left out
   store: cli.File?,  // the folder in which to find the tables that are left out
@@ -146,8 +150,12 @@ fn open_plan(files: Files, snapshots: [Version], omitted: [OmittedRange]) -> Pla
   Plan(files.map(open_table), Snapshots(snapshots), Omitted(ranges))
 }
 
+fn with_names(files: Files) -> List<(Path, Text)> {
+  files.map(file => (file.path(), Text(file.text())))
+}
+
 fn find_store(folder: cli.File, inputs: Files) -> Store {
-  Store.find(folder.path(), folder.text(), inputs.map(file => (file.path(), Text(file.text()))))
+  Store.find(folder.path(), folder.text(), with_names(inputs))
 }
 
 fn print_line(line: Str) { Console.print(line) }
@@ -158,7 +166,10 @@ fn run(command: Command) {
       var planned = open_plan(files, options.snapshots, options.omitted)
       for file in files { refuse_leftover(file) }
       if options.store is some(folder) { planned.look_in(find_store(folder, files), only: none) }
-      for line in compact.compact(planned, options.target_size.bytes, options.out.path()) {
+      out = options.out.path()
+      replaces =
+        options.replace and old_folder.should_replace(out, with_names(files), planned.store)
+      for line in compact.compact(planned, options.target_size.bytes, out, replaces) {
         print_line(line)
       }
     }
@@ -202,6 +213,7 @@ fn main() -> u8 {
       Failure(failure) => report(failure.exit_code, failure.message)
       tables.Unreadable(unreadable) => report(bad_input, unreadable.message)
       merge.Conflict(conflict) => report(bad_input, conflict.message)
+      old_folder.InTheWay(obstacle) => report(write_failed, obstacle.message)
       error.Error(problem) => report(write_failed, problem.operator_message())
       io.Error(problem) => report(write_failed, problem.unquoted())
     }
