@@ -5,6 +5,8 @@ import server/scenarios {
   start_command, write_file,
 }
 
+import sim
+
 import ./builder { Builder }
 import ./entries { Key, RangeDeletion, Revision }
 import ./model { Fact, Home, Scale, Stamp, Write }
@@ -1175,5 +1177,70 @@ test "only compact takes --replace" with scenarios {
     expect run_command("{command} fruit.sst --replace")
       == refusal(2, "unknown option --replace (see --help)")
     expect output_of("compact --help").any(line => line.contains("--replace"))
+  })
+}
+
+// The old folder has a name that the new one reuses, and one that it doesn't.
+fn with_old_merge(scene: fn()) {
+  old_tables: List<(Str, Str)> = [("merged/000001.sst", "put a 1 x"), ("merged/7.sst", "put b 1 y")]
+  with_tables(orchard + old_tables, scene)
+}
+
+const orchard_redo = "{orchard_merge} --replace"
+
+test "whatever fails, the folder is all old or all new" with scenarios {
+  with_old_merge(() => check_all_or_nothing(orchard_redo))
+}
+
+test "two merges that replace one folder take turns" with scenarios {
+  other = "compact old -o merged {each("", "--replace")}"
+  with_old_merge(() => check_concurrent(orchard_redo, other, busy: ["busy"]))
+}
+
+test "late damage, a conflict or a full disk leaves the old folder as it was" with scenarios {
+  large = List.filled_by(9, i => "put key{i} 1 {"x".repeat(6000)}").join("\n")
+  var damaged = listing.pack(large)
+  damaged[50_000] = 'y'
+  with_old_merge(() => {
+    write_file("large", listing.pack(large))
+    write_file("damaged", damaged)
+    write_file("rival", listing.pack("delete key8 1"))
+    before = disk_files()
+    expect run_command("compact damaged -o merged -t 1 --replace")
+      == refusal(2, "damaged: it's damaged: a checksum doesn't match")
+    expect run_command("compact large rival -o merged -t 1 --replace")
+      == refusal(2, "large and rival disagree about version 1 of key8")
+    scenarios.main_host().edit_disk((edit disk) => { disk.free_bytes = 100 })
+    expect run_command(orchard_redo) == refusal(3, "000002.sst: the disk is full")
+    expect disk_files() == before
+  })
+}
+
+// The old folder's last look comes when the third and last new table has been written.
+test "a file that comes while the tables are being written isn't removed" with scenarios {
+  has_old_folder = each(true, false)
+  operation = each(1..=100)
+  with_tables(orchard, () => {
+    if has_old_folder { write_file("merged/7.sst", "") }
+    var expected = disk_files()
+    (ended, has_come) = sim.pause_at_file_operation(
+      operation,
+      1m,
+      () => run_command(orchard_redo),
+      _ => {
+        is_writing = not disk_names().any(name => name.ends_with("000003.sst"))
+        if is_writing { write_file("merged/notes.txt", "") }
+        is_writing
+      },
+    )
+
+    if operation == 1 { expect has_come == true }
+    if operation == 100 { expect has_come != true }  // So no operation was left out.
+    if has_come == true {
+      expected["merged/notes.txt"] = []
+      expect (ended.exit_code, ended.stdout, disk_files()) == (3, "", expected)
+    } else {
+      expect ended.exit_code == 0
+    }
   })
 }
