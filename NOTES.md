@@ -33,6 +33,7 @@
 - Without `--replace`, the output must not exist, even as an empty folder. The folder above it always must. Swapping the new tables in for the inputs is left to the user.
 - `--replace` exits with 3 if the old folder holds an input or one of the store's tables, however it's named. A copy or a hard link is another file. Whatever isn't a plain DIGITS.sst is named first, then an input, then a left-out table.
 - The old folder is looked at before the merge, and again once the new tables are written, which is when its tables are counted. A folder that only appears during the merge isn't replaced.
+- If the disk fails just after the new folder has taken the old one's place, the swap isn't undone. The exit code is 3, and the message says that the old folder was replaced.
 - A `compact` or `pack` that's killed leaves a hidden folder or file beside its output, which the next run into that name removes. So both refuse an input that is such a file or is inside such a folder, until it's moved.
 - `pack` reports a listing's first `incomplete-listing` line ahead of any other fault in it. As on any line, spaces around the word don't matter.
 - `info` reads only a table's directory, and `get` and `explain --key` only the blocks that may hold the key, so they don't notice damage or a contradiction elsewhere. To judge a range deletion over the key, `explain --key` may also read all the keys beneath it. `dump` and `explain` may print some lines before they meet damage.

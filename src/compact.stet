@@ -1,5 +1,7 @@
 // Writes what survives a merge into a new folder of tables.
+import error
 import file_trees { TreeWriter }
+import io
 import system
 import ./entries { RangeDeletion, Revision, Row, Version, is_oldest_first }
 import ./listing
@@ -163,6 +165,7 @@ pub fn compact(plan: Plan, target_size: Int, folder: Path, replaces: Bool) -> Li
     report.push("left out {store.left_out.size.with_noun("table", "tables")}")
   }
 
+  var outgoing: io.Stat? = none
   file_trees.save_tree_with(folder, options, (edit tree) => {
     tree.add_folder("")  // Even a merge with no tables takes an old folder's place.
     report += write_tables(plan, target_size, edit tree)
@@ -170,8 +173,17 @@ pub fn compact(plan: Plan, target_size: Int, folder: Path, replaces: Bool) -> Li
     // All that's in the old folder is about to go, and more may have come during a long merge.
     if replaces and old_folder.count_tables(folder) is some(count) {
       report.push("replaced {count.with_noun("old table", "old tables")}")
+      outgoing = io.stat(folder)
     }
-  })
+  }) catch error.Error(problem) {
+    // The last sync follows the swap, so its failure mustn't pass for one that changed nothing.
+    if outgoing is some(before) and io.stat(folder) is some(now) and not now.is_same_file(before) {
+      warning = "The old folder was replaced, but that may not survive a power cut"
+      fail error.other(system.unquoted_line("{problem.operator_message()}. {warning}"))
+    }
+
+    fail problem
+  }
 
   report
 }

@@ -1244,3 +1244,26 @@ test "a file that comes while the tables are being written isn't removed" with s
     }
   })
 }
+
+fn merged_files() -> List<(Text, List<u8>)> {
+  files = disk_files()
+  disk_names().filter(name => name.starts_with("merged/")).map(name => (name, files[name]))
+}
+
+test "whichever call of the disk fails, a merge that stops leaves the old folder or says otherwise"
+    with scenarios {
+  call = each(0..=130)
+  with_old_merge(() => {
+    old_files = merged_files()
+    scenarios.main_host().edit_disk((edit disk) => { disk.failing_calls = [call] })
+    ended = run_command(orchard_redo)
+    is_unused = scenarios.main_host()
+      .edit_disk((edit disk) => not replace(edit disk.failing_calls, []).is_empty())
+    if call == 130 { expect is_unused }  // So no call was left out.
+
+    left = merged_files()
+    _ = output_of(orchard_redo)
+    has_swapped = ended.exit_code == 0 or ended.stderr.contains("The old folder was replaced")
+    expect left == if has_swapped { merged_files() } else { old_files }
+  })
+}
