@@ -1267,3 +1267,25 @@ test "whichever call of the disk fails, a merge that stops leaves the old folder
     expect left == if has_swapped { merged_files() } else { old_files }
   })
 }
+
+test "on a disk that can't swap folders, a kill leaves no mix, and the old folder isn't lost"
+    with scenarios {
+  operation = each(1..=200)
+  with_old_merge(() => {
+    scenarios.main_host().edit_disk((edit disk) => { disk.supports_swaps = false })
+    old_files = merged_files()
+    (_, killed) =
+      sim.pause_at_file_operation(operation, 1m, () => run_command(orchard_redo), sim.kill)
+    if operation == 200 { expect killed is none }  // So no operation was left out.
+
+    // Between its two renames the name is missing, until the next merge puts the old folder back.
+    if merged_files().is_empty() {
+      expect run_command(orchard_redo) == refusal(3, "merged: it already exists")
+      expect merged_files() == old_files
+    }
+
+    left = merged_files()
+    _ = output_of(orchard_redo)
+    expect left == old_files or left == merged_files()
+  })
+}
