@@ -161,6 +161,11 @@ fn find_store(folder: cli.File, inputs: Files) -> Store {
 fn print_line(line: Str) { Console.print(line) }
 
 fn run(command: Command) {
+  // Only --replace lets a folder be replaced.
+  claim before file_trees.save_tree_with(_, saving, _) {
+    not saving.replace_target or command is :compact(_, asked) and asked.replace
+  }
+
   match command {
     :compact(files, options) => {
       var planned = open_plan(files, options.snapshots, options.omitted)
