@@ -1289,3 +1289,53 @@ test "on a disk that can't swap folders, a kill leaves no mix, and the old folde
     expect left == old_files or left == merged_files()
   })
 }
+
+fn not_a_key(word: Str) -> CommandResult {
+  advice = "For a key that really ends in .sst, write %2Esst"
+  refusal(2, "{word}: --omit takes keys, and not the name of a file. {advice}")
+}
+
+const kiwi_and_zest: List<(Str, Str)> = [
+  ("old.sst", "put kiwi 1 sour\nput plum 2 soft\n"),
+  ("new.sst", "delete kiwi 5\nput zest 6 fine\n"),
+]
+
+test "--omit doesn't take a file's name for a key" with scenarios {
+  (command, word) = each(
+    ("compact new.sst --omit 1.sst 2.sst --out merged", "1.sst"),
+    ("compact --omit a old.sst new.sst --out merged", "old.sst"),
+    ("explain new.sst --omit a b --omit L1/000041.sst z", "L1/000041.sst"),
+
+    // The forgotten key is the real mistake here, and not the missing input or output.
+    ("compact --omit a old.sst --out merged", "old.sst"),
+    ("compact new.sst --omit old.sst --out merged", "old.sst"),
+    ("compact new.sst --out merged --omit old.sst", "old.sst"),
+  )
+  with_tables(kiwi_and_zest, () => {
+    before = disk_files()
+    expect run_command(command) == not_a_key(word)
+    expect disk_files() == before
+  })
+}
+
+test "a key can still end in .sst, or look like another file's name" with scenarios {
+  with_tables(kiwi_and_zest, () => {
+    expect output_of("compact new.sst --omit a old%2Esst --out merged") == [
+      "000001.sst: 58 bytes, keys kiwi to zest in 1 block, 0 range deletions",
+      "kept 2 entries in 1 table, and dropped 0",
+    ]
+    expect output_of("explain new.sst --omit a.sst.bak sst") == [
+      "keep delete kiwi 5 in new.sst: the omitted file with keys a.sst.bak to sst might hold an older value",
+      "keep put zest 6 in new.sst: the latest state reads it",
+    ]
+    expect output_of("compact old.sst new.sst --out merged --replace") == [
+      "000001.sst: 62 bytes, keys plum to zest in 1 block, 0 range deletions",
+      "kept 2 entries in 1 table, and dropped 2",
+      "replaced 1 old table",
+    ]
+    expect output_of("explain new.sst --key old.sst") == []
+    expect run_command("get old.sst new.sst") == refusal(1, "old.sst has no value")
+    expect output_of("explain --omit a old.sst --help").any(line => line.contains("--omit"))
+    expect run_command("explain -- --omit new.sst") == refusal(2, "--omit: no such file or folder")
+  })
+}
