@@ -1339,3 +1339,45 @@ test "a key can still end in .sst, or look like another file's name" with scenar
     expect run_command("explain -- --omit new.sst") == refusal(2, "--omit: no such file or folder")
   })
 }
+
+// A word that someone might type after --omit, whether or not it's a valid key.
+data Typed { stem: Stem, ending: Ending }
+
+table Stem | typed: Str {
+  nothing  | ""
+  input    | "old"
+  path     | "../L1/7"
+  late     | "z"
+  option   | "--omit"
+  dashes   | "--"
+  misfit   | "100%"
+}
+
+table Ending | typed: Str {
+  nothing    | ""
+  suffix     | ".sst"
+  escaped    | "%2Esst"
+  backup     | ".sst.bak"
+  upper      | ".SST"
+  bare       | "sst"
+}
+
+test "wherever it stands, the first word of an --omit that ends in .sst is refused, and no other" (
+  ranges: List<(Typed, Typed)>,
+  is_merge: Bool,
+  position: u8,
+) with scenarios {
+  words = ranges.flat_map(((first, last)) => List<Typed>() + [first, last])
+  typed = words.map(word => "{word.stem.typed}{word.ending.typed}")
+  var parts = List.filled_by(ranges.size, i => "--omit '{typed[2 * i]}' '{typed[2 * i + 1]}'")
+  parts.insert(Int(position) % (parts.size + 1), "old.sst -s 3 new.sst")
+  with_tables(kiwi_and_zest, () => {
+    before = disk_files()
+    ended = run_command("{if is_merge { "compact -o m.sst" } else { "explain" }} {parts.join(" ")}")
+    if words.find_where(word => word.ending is :suffix) is some(first) {
+      expect (ended, disk_files()) == (not_a_key(typed[first]), before)
+    } else {
+      expect not ended.stderr.contains("takes keys")
+    }
+  })
+}
