@@ -23,7 +23,8 @@
 ## Other rules
 - A version is a whole number from 0 to 2^64 - 1, and keys are ordered byte by byte. The order of the inputs doesn't change what's written.
 - A file that's given by `--omit` might hold any version of any key in its range.
-- A deletion stays over such a file even when a newer entry has replaced it, and even at version 0, where `explain` gives the usual reason.
+- An `--omit` key that ends in `.sst` is reported ahead of any other fault in the command line, though `--help` still works. The key of `--key` or `get` may end so.
+- A deletion stays over an omitted file even when a newer entry has replaced it, and even at version 0, where `explain` gives the usual reason.
 - A value wins a tie with a range deletion of the same version: a deletion hides only what's older.
 - If two inputs hold the same entry, it's kept at most once. If they hold different things for one version of a key, that's a contradiction. A listing can't name one version of a key twice.
 - A range deletion is kept whole if any of its keys needs it, and is split only where an output table ends. Kept ones that have the same version and overlap are written as one, though `explain` and the report count each. Those that only touch, as the pieces of a split do, aren't joined.

@@ -16,6 +16,25 @@ pub KeyArgument is Shown, FromText {
   }
 }
 
+// Returns the first word after an --omit that looks like a table's name. This goes by the words as
+// they were typed, since a forgotten key often leaves a command line that can't be parsed.
+pub fn file_given_as_key(words: [Text]) -> Text? {
+  if words.first() != "compact" and words.first() != "explain" { return none }
+  var keys_to_come = 0
+  for word in words {
+    if keys_to_come > 0 {
+      if word.ends_with(".sst") { return word }
+      keys_to_come -= 1
+    } else if word == "--omit" {
+      keys_to_come = 2
+    } else if word == "--" {
+      break
+    }
+  }
+
+  none
+}
+
 pub data SizeArgument { bytes: Int }
 
 pub SizeArgument is Shown, FromText {

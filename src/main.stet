@@ -199,9 +199,22 @@ fn report(exit_code: u8, message: Str) -> u8 {
   io.report(exit_code, "sst: {system.unquoted_line(message)}")
 }
 
+// A table's name is a valid key, but the merge would then drop deletions that the table needs.
+fn refuse_file_as_key() {
+  word = arguments.file_given_as_key(Env.args().map(argument => "{argument}")) else return
+  advice = "For a key that really ends in .sst, write %2Esst"
+  message = "{word}: --omit takes keys, and not the name of a file. {advice}"
+  fail Failure { exit_code: bad_input, message }
+}
+
 // A repeated option's last value usually wins, but ignoring a store could bring deleted data back.
 fn read_command() -> Command {
-  command = cli.read<Command>("sst")
+  command = cli.read<Command>("sst") catch e {
+    if e.reason is not :help { refuse_file_as_key() }
+    fail e
+  }
+
+  refuse_file_as_key()
   has_store = match command {
     :compact(_, options) => options.store is not none
     :explain(_, options) => options.store is not none
@@ -212,9 +225,9 @@ fn read_command() -> Command {
 }
 
 fn main() -> u8 {
-  command = read_command() catch e { return cli.report(e) }
-  run(command) catch e {
+  run(read_command()) catch e {
     return match e {
+      cli.Error(problem) => cli.report(problem)
       Failure(failure) => report(failure.exit_code, failure.message)
       tables.Unreadable(unreadable) => report(bad_input, unreadable.message)
       merge.Conflict(conflict) => report(bad_input, conflict.message)
