@@ -87,6 +87,17 @@ test "a missing or damaged table is refused" with scenarios {
   })
 }
 
+test "every command reports a footer that takes the whole file for a directory" with scenarios {
+  with_tables([], () => {
+    text = "The footer says that all of this is the directory."
+    write_file("bad.sst", concat([text, u64(0).le_bytes(), "abcdSSTABLE1"]))
+    message = "bad.sst: it's damaged: a checksum doesn't match"
+    expect run_command("dump bad.sst") == failed_dump(message)
+    command = each("info", "get a", "explain", "compact -o merged")
+    expect run_command("{command} bad.sst") == refusal(2, message)
+  })
+}
+
 fn incomplete_at(place: Str) -> CommandResult {
   advice = "To keep just the entries that were read, remove this line"
   refusal(2, "{place}: the listing is incomplete, as dump couldn't read all of its table. {advice}")

@@ -74,3 +74,17 @@ test "a table that's cut or rewritten after it's opened is noticed" {
   if each(true, false) { file.resize(3) } else { file.write_at(0, encode([put_row("a", 1, "y")])) }
   expect opened.scan() fails Unreadable { .. }
 }
+
+// The most bytes that came from the disk at once, and so were in memory together.
+fn largest_read() -> Int {
+  Disk.read_at.calls.filter_map(call => if call.result is :ok(size) { size } else { none }).max()
+    else 0
+}
+
+test "a footer that points far before the directory is noticed without loading all that's between" {
+  var bytes = encode(List.filled_by(130, i => put_row("key{100 + i}", 1, List.filled(9000, u8(7)))))
+  expect bytes[bytes.size - 18] == 0x11
+  bytes[bytes.size - 18] = 0x01
+  expect open_bytes(bytes) fails Unreadable { message: "t: it's damaged: a checksum doesn't match" }
+  expect largest_read() <= 65_536
+}
