@@ -88,3 +88,23 @@ test "a footer that points far before the directory is noticed without loading a
   expect open_bytes(bytes) fails Unreadable { message: "t: it's damaged: a checksum doesn't match" }
   expect largest_read() <= 65_536
 }
+
+// The key's bytes would make a large number, if a damaged length ran on into them.
+test "whichever bit is flipped, a damaged table is never read in larger pieces than a sound one" {
+  good = encode([put_row("é!", 1, List.filled(150_000, u8(7)))])
+  var bytes = copy good
+  if each(true, false) {
+    distance = each(0..40)  // That covers the row's fields, or the directory and the footer.
+    bytes[each(distance, good.size - 1 - distance)] ^= u8(1) << each(0..8)
+    expect outline_all(bytes) fails Unreadable { .. }
+  } else {
+    outline_all(bytes)
+  }
+
+  expect largest_read() <= 65_536
+}
+
+fn outline_all(bytes: [u8]) {
+  opened = open_bytes(bytes)
+  for entry in opened.directory.index { _ = opened.outline(entry) }
+}
