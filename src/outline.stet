@@ -6,6 +6,7 @@ import crc
 import io
 import leb128
 import ./blocks { Damage, full_size }
+import ./checksums
 import ./directory { IndexEntry }
 import ./entries { Key, Version }
 
@@ -13,15 +14,18 @@ import ./entries { Key, Version }
 pub data Outline { key: Key, versions: List<Version> }
 
 // Refuses the same blocks as `IndexEntry.decode_block`, for the same reasons.
-pub fn read_block(file: io.File, entry: IndexEntry, piece_size: u32 = 65_536) -> List<Outline>
-    fails Damage | io.Error {
-  var input = Pieces { file, piece_size, offset: entry.offset, unread: entry.size }
+pub fn read_block(
+  file: io.File,
+  entry: IndexEntry,
+  piece_size: u32 = checksums.piece_size,
+) -> List<Outline> fails Damage | io.Error {
+  var input = Pieces { file, block: entry, piece_size, offset: entry.offset, unread: entry.size }
   rows = read_rows(edit input, entry.size) catch Damage(damage) {
-    input.finish(entry.checksum)
+    input.finish()
     fail damage
   }
 
-  input.finish(entry.checksum)
+  input.finish()
   if rows.is_empty() or rows[0].key != entry.first or rows[rows.size - 1].key != entry.last {
     fail Damage.wrong_index
   }
@@ -64,6 +68,7 @@ fn read_row(edit input: Pieces, previous: [u8]) -> Outline {
 // A position in a block.
 type Pieces {
   file: read io.File,
+  block: read IndexEntry,
   piece_size: u32,
   offset: Size,       // Where the next piece begins.
   unread: Size,       // How much of the block is left from there.
@@ -99,6 +104,10 @@ fn Pieces.size(edit self) -> Size { Size.of(@number()) else fail Damage.malforme
 
 fn Pieces.key_after(edit self, prefix: [u8]) -> Key {
   size = @size()
+  if size > Int(@piece_size) {
+    checksums.confirm(@file, @block.offset, @block.size, @block.checksum)
+  }
+
   @fill(size)
   if size > @buffer.size - @at { fail Damage.malformed }
   @at += size
@@ -117,7 +126,7 @@ fn Pieces.skip(edit self, size: Int) {
 }
 
 // Reads the rest of the block, and checks the whole of it.
-fn Pieces.finish(edit self, checksum: u32) {
+fn Pieces.finish(edit self) {
   @skip(@remaining())
-  if @checksum != checksum { fail Damage.bad_checksum }
+  if @checksum != @block.checksum { fail Damage.bad_checksum }
 }

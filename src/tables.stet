@@ -1,6 +1,7 @@
 // Reads a table file. Only its directory and one block at a time are kept in memory.
 import io
 import ./blocks { Damage }
+import ./checksums
 import ./directory { Directory, IndexEntry, footer_size }
 import ./entries { Row, Span }
 import ./outline { Outline }
@@ -24,7 +25,12 @@ pub fn Table.of_file(take file: io.File, name: Str) -> Table fails Unreadable {
     size = file.size()
     footer_offset = Size.of(size - footer_size) else fail Damage.not_a_table
     footer = directory.decode_footer(read_part(file, footer_offset, footer_size), footer_offset)
-    bytes = read_part(file, footer.directory_offset, footer_offset - footer.directory_offset)
+    directory_size = footer_offset - footer.directory_offset
+    if directory_size > checksums.piece_size {
+      checksums.confirm(file, footer.directory_offset, directory_size, footer.checksum)
+    }
+
+    bytes = read_part(file, footer.directory_offset, directory_size)
     (size, directory.decode(bytes, footer))
   })
 
