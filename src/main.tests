@@ -1392,3 +1392,92 @@ test "wherever it stands, the first word of an --omit that ends in .sst is refus
     }
   })
 }
+
+// Does what another program might, even while a command is paused.
+fn rename(from: Str, to: Str) {
+  scenarios.main_host().edit_disk((edit disk) => {
+    with Fs = edit disk {
+      expect Fs.rename(:path(system.any_path(from)), :path(system.any_path(to))) is :done
+    }
+  })
+}
+
+fn make_folder(path: Str) {
+  scenarios.main_host().edit_disk((edit disk) => { disk.folders[path] = true })
+}
+
+// Leaves out unfinished files, and those that are open but have no name left.
+fn finished_files() -> Map<Text, List<u8>> {
+  var files = disk_files()
+  files.retain((path, _) => not store.is_leftover(path) and not path.starts_with("\0"))
+  files
+}
+
+// Pauses a merge at each of its file operations. If it has opened its last input by then, and
+// hasn't begun its last table, this makes a change. The merge then has to stop with a message that
+// has `naming` in it, and to leave every file alone.
+fn expect_stop(merge: Str, last_input: Str, last_table: Str, naming: Str, change: concurrent fn()) {
+  operation = each(1..=130)
+  (ended, changed) = sim.pause_at_file_operation(
+    operation,
+    1m,
+    () => run_command(merge),
+    _ => {
+      if disk_names().any(name => name.ends_with(last_table)) { return none }
+
+      // This shows whether the merge has opened that input, since only one that hasn't will notice.
+      write_file("empty", "")
+      rename("empty", last_input)
+      change()
+      some(finished_files())
+    },
+  )
+
+  if operation == 130 { expect changed is not some(some(_)) }  // So no operation was left out.
+  if changed is some(some(expected)) {
+    expect finished_files() == expected
+    if ended.exit_code == 2 {
+      expect operation < 30  // It hadn't opened its inputs.
+      return
+    }
+
+    expect (ended.exit_code, ended.stdout) == (3, "") and ended.stderr.contains(naming)
+  } else {
+    expect ended.exit_code == 0
+  }
+}
+
+test "--replace doesn't remove a table that comes into the store during the merge" with scenarios {
+  input = "store/000007.sst"
+  with_fruit_store(() => {
+    if each(true, false) { make_folder("store/new") }
+    expect_stop(
+      "compact {input} --store store -o store/new --replace",
+      input,
+      "42.sst",
+      "new: ",
+      () => { write_file("store/new/7.sst", listing.pack("put y 1 only")) },
+    )
+  })
+}
+
+test "--replace doesn't remove an input that's moved into the old folder" with scenarios {
+  with_old_merge(() => {
+    expect_stop(orchard_redo, "new", "000003.sst", "9.sst", () => rename("old", "merged/9.sst"))
+  })
+}
+
+test "--replace doesn't remove a late file after the folder above is renamed" with scenarios {
+  with_tables(orchard + [("up/merged/7.sst", "")], () => {
+    expect_stop(
+      "compact old new -o up/merged --replace",
+      "new",
+      "000001.sst",
+      "up/merged: ",
+      () => {
+        rename("up", "moved")
+        write_file("moved/merged/notes.txt", "")
+      },
+    )
+  })
+}
