@@ -1481,3 +1481,54 @@ test "--replace doesn't remove a late file after the folder above is renamed" wi
     )
   })
 }
+
+// Each way in which something can get to where up/merged would be replaced, and what's then named.
+table Arrival          | naming: Str {
+  table                | "8.sst"
+  other_file           | "notes.txt"
+  folder               | "8.sst"
+  moved_over_old_table | "7.sst"
+  written_over_old_one | "7.sst"
+  old_table_renamed    | "8.sst"
+  other_folder         | "merged: "
+  other_folder_above   | "merged: "
+}
+
+fn Arrival.happen(self) {
+  match self {
+    :table => write_file("up/merged/8.sst", "new")
+    :other_file => write_file("up/merged/notes.txt", "new")
+    :folder => write_file("up/merged/8.sst/1.sst", "new")
+    :moved_over_old_table => rename("twin.sst", "up/merged/7.sst")
+    :written_over_old_one =>
+      scenarios.main_host().edit_disk((edit disk) => disk.write_file("up/merged/7.sst", "new"))
+    :old_table_renamed => rename("up/merged/7.sst", "up/merged/8.sst")
+    :other_folder => {
+      rename("up/merged", "up/moved")
+      make_folder("up/merged")
+    }
+    :other_folder_above => {
+      rename("up", "moved")
+      make_folder("up")
+    }
+  }
+}
+
+test "whatever comes to the old folder, and whenever, the merge stops and leaves it"
+    with scenarios {
+  set_time_limit(120s)
+  arrival = each(Arrival.all)
+  with_tables(orchard, () => {
+    write_file("up/merged/7.sst", "old")
+    write_file("twin.sst", "new")  // It has the old table's size and times.
+    scenarios.wait(1s)
+    merge = "compact old new -s 5 --omit p r -t 50 -o up/merged --replace"
+    expect_stop(merge, "new", "000003.sst", arrival.naming, () => arrival.happen())
+  })
+}
+
+test "a folder that wasn't there when the merge began is left, even if it's empty" with scenarios {
+  with_tables(orchard, () => {
+    expect_stop(orchard_redo, "new", "000003.sst", "merged: ", () => make_folder("merged"))
+  })
+}
