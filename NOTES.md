@@ -19,6 +19,7 @@
 12. Moving the new tables into the store replaces no table.
 13. Once a merge with `--replace` has succeeded, its folder holds the new tables and nothing else.
 14. A merge that can't be finished leaves the old folder as it was. Not even a killed one leaves a mix of old and new tables there.
+15. `--replace` never removes a table that came while the new ones were being chosen or written.
 
 ## Other rules
 - A version is a whole number from 0 to 2^64 - 1, and keys are ordered byte by byte. The order of the inputs doesn't change what's written.
@@ -33,7 +34,8 @@
 - Output tables are numbered in the order of their keys, from 000001.sst unless `--store` finds a higher number. If nothing survives, the folder is empty.
 - Without `--replace`, the output must not exist, even as an empty folder. The folder above it always must. Swapping the new tables in for the inputs is left to the user.
 - `--replace` exits with 3 if the old folder holds an input or one of the store's tables, however it's named. A copy or a hard link is another file. Whatever isn't a plain DIGITS.sst is named first, then an input, then a left-out table.
-- The old folder is looked at before the merge, and again once the new tables are written, which is when its tables are counted. A folder that only appears during the merge isn't replaced.
+- A merge with `--replace` begins by looking at the old folder, though a bad input is still reported first. The old tables are counted once the new ones are written, so one that's removed meanwhile doesn't stop the merge.
+- An old table counts as new if its time of change has moved, since that's all that shows a rewrite by `cp -p`. So a `chmod`, a `chown` or a new hard link during the merge stops it too.
 - If the disk fails just after the new folder has taken the old one's place, the swap isn't undone. The exit code is 3, and the message says that the old folder was replaced.
 - A `compact` or `pack` that's killed leaves a hidden folder or file beside its output, which the next run into that name removes. So both refuse an input that is such a file or is inside such a folder, until it's moved.
 - `pack` reports a listing's first `incomplete-listing` line ahead of any other fault in it. As on any line, spaces around the word don't matter.

@@ -7,7 +7,7 @@ import ./entries { RangeDeletion, Revision, Row, Version, is_oldest_first }
 import ./listing
 import ./merge { Conflict }
 import ./numbering { Numbering }
-import ./old_folder
+import ./old_folder { OldFolder }
 import ./plan { Plan, Rulings }
 import ./range_verdicts { RangeVerdicts }
 import ./reads { is_read }
@@ -151,7 +151,13 @@ fn kept_row(take ruling: Ruling, plan: Plan, verdicts: RangeVerdicts) -> Row {
 
 // The folder appears whole or not at all, and an old one stays until then. Returns the lines of a
 // report on it.
-pub fn compact(plan: Plan, target_size: Int, folder: Path, replaces: Bool) -> List<Text> {
+pub fn compact(
+  plan: Plan,
+  target_size: Int,
+  folder: Path,
+  old_one: OldFolder?,
+  replaces: Bool,
+) -> List<Text> {
   options = system.TreeOptions {
     max_total_bytes: Size.largest(),
     max_buffer_bytes: Size.largest(),
@@ -171,7 +177,7 @@ pub fn compact(plan: Plan, target_size: Int, folder: Path, replaces: Bool) -> Li
     report += write_tables(plan, target_size, edit tree)
 
     // All that's in the old folder is about to go, and more may have come during a long merge.
-    if replaces and old_folder.count_tables(folder) is some(count) {
+    if old_one is some(seen) and seen.look_again() is some(count) and replaces {
       report.push("replaced {count.with_noun("old table", "old tables")}")
       outgoing = io.stat(folder)
     }

@@ -11,7 +11,7 @@ import ./explain
 import ./listing
 import ./merge
 import ./notation
-import ./old_folder
+import ./old_folder { OldFolder }
 import ./omitted { KeyRange, Omitted }
 import ./plan { Plan }
 import ./snapshots { Snapshots }
@@ -30,7 +30,8 @@ claim never uses files except [
 // Saving a folder can be told to replace an old one, which might hold the inputs.
 claim before file_trees.save_tree_with(folder, options, _) {
   not options.allow_empty_target
-    and (not options.replace_target or old_folder.should_replace(folder) returned true)
+    and (not options.replace_target
+      or any OldFolder.should_replace(approved) returned true { identical(approved.path, folder) })
 }
 
 // No other user can read a table in that folder.
@@ -160,6 +161,33 @@ fn find_store(folder: cli.File, inputs: Files) -> Store {
 
 fn print_line(line: Str) { Console.print(line) }
 
+fn plan_merge(files: Files, options: Compact) -> Plan {
+  var planned = open_plan(files, options.snapshots, options.omitted)
+  for file in files { refuse_leftover(file) }
+  if options.store is some(folder) { planned.look_in(find_store(folder, files), only: none) }
+  planned
+}
+
+fn run_compact(files: Files, options: Compact) {
+  out = options.out.path()
+  above: Path = "{options.out.setting().parent_folder()}"
+
+  // This comes first, since planning can take long, and what arrives meanwhile mustn't be removed.
+  var outgoing: OldFolder? = none
+  if options.replace {
+    outgoing = OldFolder.look(out, above) catch e {
+      _ = plan_merge(files, options)  // A bad input is reported ahead of what's in the way.
+      fail e
+    }
+  }
+
+  planned = plan_merge(files, options)
+  replaces = outgoing is some(folder) and folder.should_replace(with_names(files), planned.store)
+  for line in compact.compact(planned, options.target_size.bytes, out, outgoing, replaces) {
+    print_line(line)
+  }
+}
+
 fn run(command: Command) {
   // Only --replace lets a folder be replaced.
   claim before file_trees.save_tree_with(_, saving, _) {
@@ -167,17 +195,7 @@ fn run(command: Command) {
   }
 
   match command {
-    :compact(files, options) => {
-      var planned = open_plan(files, options.snapshots, options.omitted)
-      for file in files { refuse_leftover(file) }
-      if options.store is some(folder) { planned.look_in(find_store(folder, files), only: none) }
-      out = options.out.path()
-      replaces =
-        options.replace and old_folder.should_replace(out, with_names(files), planned.store)
-      for line in compact.compact(planned, options.target_size.bytes, out, replaces) {
-        print_line(line)
-      }
-    }
+    :compact(files, options) => run_compact(files, options)
     :explain(files, options) => {
       var planned = open_plan(files, options.snapshots, options.omitted)
       only = options.key?.bytes

@@ -1146,6 +1146,8 @@ test "--replace names what's in the way, and changes nothing" with scenarios {
       == cant_replace("mine", "notes.txt isn't a plain file named DIGITS.sst")
     expect run_command("compact fruit.sst --out fruit.sst --replace")
       == refusal(3, "fruit.sst: it isn't a folder, so it can't be replaced")
+    expect run_command("compact gone.sst --out mine --replace")
+      == refusal(2, "gone.sst: no such file or folder")
     expect disk_files() == before
   })
 }
@@ -1205,7 +1207,10 @@ test "whatever fails, the folder is all old or all new" with scenarios {
 
 test "two merges that replace one folder take turns" with scenarios {
   other = "compact old -o merged {each("", "--replace")}"
-  with_old_merge(() => check_concurrent(orchard_redo, other, busy: ["busy"]))
+  with_old_merge(() => check_concurrent(orchard_redo, other, busy: [
+    "busy",
+    "since the merge began",
+  ]))
 }
 
 test "late damage, a conflict or a full disk leaves the old folder as it was" with scenarios {
@@ -1263,14 +1268,14 @@ fn merged_files() -> List<(Text, List<u8>)> {
 
 test "whichever call of the disk fails, a merge that stops leaves the old folder or says otherwise"
     with scenarios {
-  call = each(0..=130)
+  call = each(0..=200)
   with_old_merge(() => {
     old_files = merged_files()
     scenarios.main_host().edit_disk((edit disk) => { disk.failing_calls = [call] })
     ended = run_command(orchard_redo)
     is_unused = scenarios.main_host()
       .edit_disk((edit disk) => not replace(edit disk.failing_calls, []).is_empty())
-    if call == 130 { expect is_unused }  // So no call was left out.
+    if call == 200 { expect is_unused }  // So no call was left out.
 
     left = merged_files()
     _ = output_of(orchard_redo)

@@ -1,34 +1,61 @@
 // Decides whether a merge may replace what's already at its output.
+import file_details
 import io
-import system
+import system { FileTime }
 import ./numbering
 import ./store { Store }
 
 pub data InTheWay { message: Text }
 
-// Returns false if nothing is there to replace, and fails unless all that's there may go. The
-// inputs come with their names as they were typed.
-pub fn should_replace(folder: Path, inputs: [(Path, Text)], within: Store?) -> Bool
-    fails InTheWay | io.Error {
-  claim if succeeds and result { count_tables(folder) returned some(_) }
-  claim if succeeds and result {
-    every input in inputs { store.is_in(input.0, folder) returned false }
+// What was at a merge's output when it began, which is all that it may remove.
+pub type OldFolder {
+  pub readonly path: Path,
+  above: Path,
+  place_above: Place?,
+  // It's none if nothing was there. While it's open, no new folder can have its inode.
+  held: io.Folder?,
+  tables: Map<Text, Fingerprint>,
+}
+
+data Place { real_path: Text, device: Int, inode: Int }
+
+// A new file can have an old one's inode, size and time of modification, but not its time of
+// change.
+data Fingerprint { stat: io.Stat, changed: FileTime }
+
+// Fails unless nothing is at `path`, or a folder of tables. `above` is the folder that it's in.
+pub fn OldFolder.look(take path: Path, take above: Path) -> OldFolder fails InTheWay | io.Error {
+  place_above = place_of(above) catch e { fail io.error(path, e.reason) }
+  var held: io.Folder? = none, tables = Map<Text, Fingerprint>()
+  if list_tables(path) is some(entries) {
+    held = io.Folder.open_to_read(path)
+    for entry in entries {
+      if fingerprint(path, entry) is some(found) { tables[entry.name] = found }
+    }
   }
 
-  if count_tables(folder) is none { return false }
+  OldFolder { path, above, place_above, held, tables }
+}
+
+// Returns false if nothing is there to replace, and fails unless all that's there may go. The
+// inputs come with their names as they were typed.
+pub fn OldFolder.should_replace(self, inputs: [(Path, Text)], within: Store?) -> Bool
+    fails InTheWay | io.Error {
+  claim if succeeds and result { OldFolder.look_again(self) returned some(_) }
+  claim if succeeds and result {
+    every input in inputs { store.is_in(input.0, @path) returned false }
+  }
+
+  if @look_again() is none { return false }
   for (path, name) in inputs {
-    if store.is_in(path, folder) {
-      fail InTheWay { message: "{folder}: it can't be replaced, as it holds the input {name}" }
-    }
+    if store.is_in(path, @path) { fail @refusal("it holds the input {name}") }
   }
 
   // The merge counts on the tables that it leaves out to stay in the store.
   if within is some(found) {
     for member in found.left_out {
-      if store.is_in(member.path(), folder) {
-        fail InTheWay {
-          message: "{folder}: it can't be replaced, as it holds the store's table {member.name}",
-        }
+      if store.is_in(member.path(), @path) {
+        fail @refusal("it holds the store's table {member.name}")
       }
     }
   }
@@ -36,13 +63,63 @@ pub fn should_replace(folder: Path, inputs: [(Path, Text)], within: Store?) -> B
   true
 }
 
+// Counts the tables that are there now, or returns none if there's no folder. Fails if anything has
+// come since the first look.
+pub fn OldFolder.look_again(self) -> Size? fails InTheWay | io.Error {
+  claim if succeeds and result is some(count) {
+    any list_tables(folder) returned some(tables) {
+      identical(folder, @path) and count == tables.size
+    }
+  }
+
+  listed = list_tables(@path)
+  if listed is some(entries) {
+    if not @is_same_folder() { fail @refusal("it has appeared since the merge began") }
+    for entry in entries {
+      if fingerprint(@path, entry) is some(found) and @tables.get(entry.name) != found {
+        fail @refusal("{entry.name} has come or changed since the merge began")
+      }
+    }
+  }
+
+  // A save follows the folder above if it's renamed, but those looks didn't. So this comes last.
+  if place_of(@above) != @place_above {
+    fail @refusal("the folder above it has been renamed since the merge began")
+  }
+
+  listed?.size
+}
+
+fn OldFolder.is_same_folder(self) -> Bool {
+  @held is some(folder)
+    and folder.stat() is some(before)
+    and io.stat_no_follow(@path) is some(now)
+    and now.is_same_file(before)
+}
+
+fn OldFolder.refusal(self, reason: Str) -> InTheWay {
+  InTheWay { message: "{@path}: it can't be replaced, as {reason}" }
+}
+
+fn place_of(folder: Path) -> Place? {
+  real_path = io.real_path(folder) catch io.Error { reason: :missing, .. } { return none }
+  stat = try io.stat(folder)
+  Place { real_path, device: stat.device, inode: stat.inode }
+}
+
+// Returns none if the file has gone.
+fn fingerprint(folder: Path, entry: io.Entry) -> Fingerprint? {
+  details = try file_details.metadata("{folder}/{entry.name}", follow: false)
+  Fingerprint { stat: entry.stat, changed: details.changed }
+}
+
 // Returns none if nothing is there, and fails unless it's a folder of tables and nothing else.
 // The tables aren't opened, so they may be damaged.
-pub fn count_tables(folder: Path) -> Size? fails InTheWay | io.Error {
-  claim if succeeds and result is some(count) {
+fn list_tables(folder: Path) -> List<io.Entry>? fails InTheWay | io.Error {
+  claim if succeeds and result is some(tables) {
     any io.list(listed) returned entries {
       identical(listed, folder)
-        and count == entries.size
+        and identical(tables, entries)
         and every entry in entries { is_table(entry) }
     }
   }
@@ -60,7 +137,7 @@ pub fn count_tables(folder: Path) -> Size? fails InTheWay | io.Error {
     }
   }
 
-  entries.size
+  entries
 }
 
 // A listing is sorted as text, which isn't byte order for a name that isn't UTF-8.

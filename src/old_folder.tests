@@ -11,6 +11,12 @@ fn link(at: Str, target: Str) {
   file_details.make_symlink(system.any_path(target), system.any_path(at))
 }
 
+fn count_tables(folder: Path) -> Size? { OldFolder.look(folder, ".").look_again() }
+
+fn should_replace(folder: Path, inputs: [(Path, Text)], within: Store?) -> Bool {
+  OldFolder.look(folder, ".").should_replace(inputs, within)
+}
+
 fn expect_stray(name: Str) {
   message = "m: it can't be replaced, as {name} isn't a plain file named DIGITS.sst"
   expect count_tables("m") fails InTheWay { message }
@@ -102,4 +108,41 @@ test "a folder that holds one of the store's tables can't be replaced, even outs
   message = "{folder}: it can't be replaced, as it holds the store's table {name}"
   expect should_replace(system.any_path(folder), inputs, found) fails InTheWay { message }
   expect should_replace("m", inputs, found) and should_replace("s/empty", inputs, found)
+}
+
+test "an old table that's rewritten is noticed, even if its size and times are put back" {
+  Fs.files["m/1.sst"] = "old".bytes
+  before = file_details.metadata("m/1.sst", follow: false) else panic("it was just written")
+  seen = OldFolder.look("m", ".")
+  Fs.time += 1_000_000_000
+  io.open_to_write("m/1.sst").write_at(0, "new")
+  file_details.set_times("m/1.sst", before.modified, before.accessed)
+  expect seen.look_again() fails InTheWay {
+    message: "m: it can't be replaced, as 1.sst has come or changed since the merge began",
+  }
+}
+
+test "old tables may be read or removed during the merge, and so may their folder" {
+  add_files(["m/1.sst", "m/2.sst"])
+  seen = OldFolder.look("m", ".")
+  Fs.time += 1_000_000_000
+  _ = io.read("m/1.sst")
+  io.remove("m/2.sst")
+  expect seen.look_again() == 1
+  io.remove_tree("m")
+  expect seen.look_again() is none
+  io.make_folders("m")
+  expect seen.look_again() fails InTheWay {
+    message: "m: it can't be replaced, as it has appeared since the merge began",
+  }
+}
+
+test "a renamed folder above is noticed, even with no old folder or a link in its place" {
+  add_files([each("up/m/1.sst", "up/other")])
+  seen = OldFolder.look("up/m", "up")
+  io.rename("up", "moved")
+  if each(true, false) { link("up", "moved") }
+  expect seen.look_again() fails InTheWay {
+    message: "up/m: it can't be replaced, as the folder above it has been renamed since the merge began",
+  }
 }
