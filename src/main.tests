@@ -1537,3 +1537,35 @@ test "a folder that wasn't there when the merge began is left, even if it's empt
     expect_stop(orchard_redo, "new", "000003.sst", "merged: ", () => make_folder("merged"))
   })
 }
+
+// The path of a new table that's still in the merge's hidden folder.
+fn hidden(table: Str) -> Text? {
+  try disk_names().first_where(path => store.is_leftover(path) and path.ends_with("/{table}"))
+}
+
+test "a merge stops if a finished table is removed from its hidden folder" with scenarios {
+  operation = each(1..=100)
+  with_tables(orchard, () => {
+    before = disk_files()
+    (ended, removed) = sim.pause_at_file_operation(
+      operation,
+      1m,
+      () => run_command(orchard_merge),
+      _ => {
+        is_partway = hidden("000002.sst") is not none and hidden("000003.sst") is none
+        if is_partway {
+          scenarios.remove_file(hidden("000001.sst") else panic("it came first"))
+        }
+
+        is_partway
+      },
+    )
+
+    if removed == true {
+      expect ended == refusal(3, "merged: the new table 000001.sst has gone missing")
+      expect disk_files() == before
+    } else {
+      expect ended.exit_code == 0
+    }
+  })
+}
