@@ -1569,3 +1569,56 @@ test "a merge stops if a finished table is removed from its hidden folder" with 
     }
   })
 }
+
+type Loss = removed | moved_out | cut
+
+// Returns whether the table was finished and still hidden, and so could be lost.
+fn Loss.befall(self, table: Str) -> Bool {
+  path = hidden(table) else return false
+  bytes = read_file_bytes(path) else panic("it was just listed")
+  if not bytes.ends_with("SSTABLE1") { return false }
+  match self {
+    :removed => scenarios.remove_file(path)
+    :moved_out => rename(path, "elsewhere")
+    :cut => write_file(path, bytes[..10])
+  }
+
+  true
+}
+
+test "however and whenever a table is lost, the merge names it, and says if its folder appeared"
+    with scenarios {
+  set_time_limit(120s)
+  (loss, table) = each(
+    (Loss.removed, "000001.sst"),
+    (Loss.moved_out, "000002.sst"),
+    (Loss.cut, "000002.sst"),
+    (Loss.removed, "000003.sst"),
+  )
+  replaces = each(true, false)
+  operation = each(1..=200)
+  with_tables(orchard, () => {
+    if replaces { write_file("merged/7.sst", "") }
+    old_files = merged_files()
+    merge = if replaces { orchard_redo } else { orchard_merge }
+    (ended, lost) = sim.pause_at_file_operation(
+      operation,
+      1m,
+      () => run_command(merge),
+      _ => {
+        is_writing = hidden("000003.sst") is none
+        (loss.befall(table), is_writing)
+      },
+    )
+
+    if operation == 200 { expect lost is none }  // So no operation was left out.
+    if lost is some((true, is_writing)) {
+      expect (ended.exit_code, ended.stdout) == (3, "") and ended.stderr.contains(table)
+      has_appeared = merged_files() != old_files
+      expect ended.stderr.contains("incomplete and mustn't be used") == has_appeared
+      expect not (is_writing and has_appeared)
+    } else {
+      expect (ended.exit_code, merged_files().size) == (0, 3)
+    }
+  })
+}
