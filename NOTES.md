@@ -20,6 +20,7 @@
 13. Once a merge with `--replace` has succeeded, its folder holds the new tables and nothing else.
 14. A merge that can't be finished leaves the old folder as it was. Not even a killed one leaves a mix of old and new tables there.
 15. `--replace` never removes a table that came while the new ones were being chosen or written.
+16. A merge that exits with 0 left every table that it reports.
 
 ## Other rules
 - A version is a whole number from 0 to 2^64 - 1, and keys are ordered byte by byte. The order of the inputs doesn't change what's written.
@@ -37,6 +38,8 @@
 - A merge with `--replace` begins by looking at the old folder, though a bad input is still reported first. The old tables are counted once the new ones are written, so one that's removed meanwhile doesn't stop the merge.
 - An old table counts as new if its time of change has moved, since that's all that shows a rewrite by `cp -p`. So a `chmod`, a `chown` or a new hard link during the merge stops it too.
 - If the disk fails just after the new folder has taken the old one's place, the swap isn't undone. The exit code is 3, and the message says that the old folder was replaced.
+- A merge whose folder another has already replaced, by the time of its last check, has still succeeded.
+- Without `--replace`, a merge whose folder above is renamed finishes there.
 - A `compact` or `pack` that's killed leaves a hidden folder or file beside its output, which the next run into that name removes. So both refuse an input that is such a file or is inside such a folder, until it's moved.
 - `pack` reports a listing's first `incomplete-listing` line ahead of any other fault in it. As on any line, spaces around the word don't matter.
 - `info` reads only a table's directory, and `get` and `explain --key` only the blocks that may hold the key, so they don't notice damage or a contradiction elsewhere. To judge a range deletion over the key, `explain --key` may also read all the keys beneath it. `dump` and `explain` may print some lines before they meet damage.

@@ -3,6 +3,7 @@ import error
 import file_trees { TreeWriter }
 import io
 import system
+import ./draft { Draft }
 import ./entries { RangeDeletion, Revision, Row, Version, is_oldest_first }
 import ./listing
 import ./merge { Conflict }
@@ -149,21 +150,23 @@ fn kept_row(take ruling: Ruling, plan: Plan, verdicts: RangeVerdicts) -> Row {
   ruling.into_row(plan.findings)
 }
 
+// Where the new folder goes.
+pub data Output {
+  path: Path,
+  above: Path,             // The folder that it's in.
+  old_folder: OldFolder?,  // With --replace, what was there when the merge began.
+  replaces: Bool,          // Whether that's a folder, which may go.
+}
+
 // The folder appears whole or not at all, and an old one stays until then. Returns the lines of a
 // report on it.
-pub fn compact(
-  plan: Plan,
-  target_size: Int,
-  folder: Path,
-  old_one: OldFolder?,
-  replaces: Bool,
-) -> List<Text> {
+pub fn compact(plan: Plan, target_size: Int, output: Output) -> List<Text> {
   options = system.TreeOptions {
     max_total_bytes: Size.largest(),
     max_buffer_bytes: Size.largest(),
     max_entries: Size.largest(),
     mode: 0o666,  // The folder gets the usual permissions, but each table is added as private.
-    replace_target: replaces,
+    replace_target: output.replaces,
   }
 
   var report = List<Text>()
@@ -171,19 +174,25 @@ pub fn compact(
     report.push("left out {store.left_out.size.with_noun("table", "tables")}")
   }
 
-  var outgoing: io.Stat? = none
-  file_trees.save_tree_with(folder, options, (edit tree) => {
+  var outgoing: io.Stat? = none, written: Draft? = none
+  file_trees.save_tree_with(output.path, options, (edit tree) => {
     tree.add_folder("")  // Even a merge with no tables takes an old folder's place.
-    report += write_tables(plan, target_size, edit tree)
+    var draft = Draft.open(output.path, output.above)
+    report += write_tables(plan, target_size, edit tree, edit draft)
+    draft.check_hidden()
 
     // All that's in the old folder is about to go, and more may have come during a long merge.
-    if old_one is some(seen) and seen.look_again() is some(count) and replaces {
+    if output.old_folder?.look_again() is some(count) and output.replaces {
       report.push("replaced {count.with_noun("old table", "old tables")}")
-      outgoing = io.stat(folder)
+      outgoing = io.stat(output.path)
     }
+
+    written = draft
   }) catch error.Error(problem) {
     // The last sync follows the swap, so its failure mustn't pass for one that changed nothing.
-    if outgoing is some(before) and io.stat(folder) is some(now) and not now.is_same_file(before) {
+    if outgoing is some(before)
+        and io.stat(output.path) is some(now)
+        and not now.is_same_file(before) {
       warning = "The old folder was replaced, but that may not survive a power cut"
       fail error.other(system.unquoted_line("{problem.operator_message()}. {warning}"))
     }
@@ -191,10 +200,16 @@ pub fn compact(
     fail problem
   }
 
+  (written else panic("the save succeeded")).check_saved(replaced: outgoing is not none)
   report
 }
 
-fn write_tables(plan: Plan, target_size: Int, edit tree: TreeWriter) -> List<Text> {
+fn write_tables(
+  plan: Plan,
+  target_size: Int,
+  edit tree: TreeWriter,
+  edit draft: Draft,
+) -> List<Text> {
   var survivors = Survivors(plan), splitter = Splitter(target_size), summaries = List<Text>()
   var pending = survivors.next()
   var numbering = if plan.store is some(store) { copy store.numbering } else { Numbering() }
@@ -210,6 +225,7 @@ fn write_tables(plan: Plan, target_size: Int, edit tree: TreeWriter) -> List<Tex
 
       finished = splitter.finish_table(pending?.key())
       write(finished.rest)
+      draft.expect_table(name, finished.size)
       summaries.push(listing.summary(name, finished.size, finished.directory))
     })
   }

@@ -6,6 +6,7 @@ import io
 import system
 import ./arguments { KeyArgument, SizeArgument }
 import ./compact
+import ./draft
 import ./entries { Version }
 import ./explain
 import ./listing
@@ -183,9 +184,8 @@ fn run_compact(files: Files, options: Compact) {
 
   planned = plan_merge(files, options)
   replaces = outgoing is some(folder) and folder.should_replace(with_names(files), planned.store)
-  for line in compact.compact(planned, options.target_size.bytes, out, outgoing, replaces) {
-    print_line(line)
-  }
+  output = compact.Output { path: out, above, old_folder: outgoing, replaces }
+  for line in compact.compact(planned, options.target_size.bytes, output) { print_line(line) }
 }
 
 fn run(command: Command) {
@@ -250,6 +250,7 @@ fn main() -> u8 {
       tables.Unreadable(unreadable) => report(bad_input, unreadable.message)
       merge.Conflict(conflict) => report(bad_input, conflict.message)
       old_folder.InTheWay(obstacle) => report(write_failed, obstacle.message)
+      draft.Unfinished(unfinished) => report(write_failed, unfinished.message)
       error.Error(problem) => report(write_failed, problem.operator_message())
       io.Error(problem) => report(write_failed, problem.unquoted())
     }

@@ -1,4 +1,5 @@
 // These tests run the real main on a simulated machine.
+import file_details
 import random
 import server/scenarios {
   CommandResult, check_all_or_nothing, check_concurrent, read_file_bytes, run_command,
@@ -1620,5 +1621,38 @@ test "however and whenever a table is lost, the merge names it, and says if its 
     } else {
       expect (ended.exit_code, merged_files().size) == (0, 3)
     }
+  })
+}
+
+test "a merge finds its hidden folder, whatever its name and whatever a killed merge left"
+    with scenarios {
+  name = each("m", "é m", "m".repeat(238), "m".repeat(239), "é".repeat(127))
+  with_tables(orchard, () => {
+    for _ in 0..each(0, 2) {
+      // The library keeps a folder that has been opened up, and puts the next one inside it.
+      folder = leftover_of("compact old -o '{name}'").cut_last('/').0.cut_last('/').0
+      scenarios.main_host().run_function(() => file_details.chmod(system.any_path(folder), 0o750))
+    }
+
+    _ = leftover_of("compact old -o {"other".repeat(50)}")
+    expect output_of("compact old new -s 5 --omit p r -t 50 -o '{name}/'").last()
+      == "kept 7 entries in 3 tables, and dropped 5"
+  })
+}
+
+test "a plain merge follows the folder above it, if that's renamed" with scenarios {
+  operation = each(1..=100)
+  with_tables(orchard + [("up/other", "")], () => {
+    merge = "compact old new -s 5 --omit p r -t 50 -o up/merged"
+    (ended, _) = sim.pause_at_file_operation(
+      operation,
+      1m,
+      () => run_command(merge),
+      _ => {
+        if hidden("000001.sst") is not none { rename("up", "moved") }
+      },
+    )
+
+    expect ended.exit_code == 0
   })
 }

@@ -1,0 +1,91 @@
+// Keeps track of a merge's own folder, while it's hidden and once it has its name. The library
+// saves whatever is in that folder, and doesn't notice if another program has taken a table.
+import fnv
+import io
+import system
+
+// A merge that failed. If its own folder may have taken the name all the same, the message says so.
+pub data Unfinished { message: Text }
+
+// Both folders are held open, so they're still known after a rename, and keep their inodes.
+pub type Draft {
+  path: Path,
+  name: Text,
+  above: io.Folder,
+  folder: io.Folder,
+  identity: io.Stat,
+  tables: List<(Text, Size)> = [],
+}
+
+// Opens the hidden folder of the save to `path` that's under way. `above` is the folder that `path`
+// is in.
+pub fn Draft.open(take path: Path, above: Path) -> Draft fails io.Error {
+  name = system.decode_file_name((path.name() else fail io.error(path, :invalid)).bytes)
+  {
+    outer = io.Folder.open_to_read(above)
+    folder = open_hidden(outer, name) else fail io.error(path, :missing)
+    identity = folder.stat() else fail io.error(path, :missing)
+    Draft { path, name, above: outer, folder, identity }
+  } catch e {
+    fail io.error(path, e.reason)
+  }
+}
+
+// The library doesn't give out this folder, so it's found by how the library names it.
+fn open_hidden(above: io.Folder, name: Str) -> io.Folder? {
+  private_name = try private_name_for(above, name)
+  var private = above.subfolder(private_name)
+
+  // A killed save's folder stays if it has been copied or opened up, and the next goes inside it.
+  while private.exists(private_name) { private = private.subfolder(private_name) }
+  entries = private.list()
+  private.subfolder((try entries.first_where(entry => entry.stat.kind is :folder)).name)
+}
+
+// A name that would be too long is replaced by two hashes, of which the first is enough.
+fn private_name_for(above: io.Folder, name: Str) -> Text? {
+  plain = ".partial-tree-of-{name}"
+  if system.raw_name_bytes(plain).size <= 255 { return plain }
+  prefix = ".partial-tree-{fnv.hash_64(system.raw_name_bytes(name))}-"
+  names = above.list_names()
+  try names.first_where(each => each.starts_with(prefix))
+}
+
+// Notes a table that has been written, and that the report will list.
+pub fn Draft.expect_table(edit self, name: Str, size: Size) { @tables.push((Text(name), size)) }
+
+// Fails unless the hidden folder still has every table.
+pub fn Draft.check_hidden(self) fails Unfinished | io.Error {
+  if @first_loss() is some(loss) { fail Unfinished { message: "{@path}: {loss}" } }
+}
+
+// A table can also go during the last syncs, when it's too late to keep the folder from appearing.
+pub fn Draft.check_saved(self, replaced: Bool) fails Unfinished {
+  loss = @first_loss() catch e {
+    problem = io.error(@path, e.reason).unquoted()
+    fail in_place(problem, replaced, "the new tables couldn't be checked")
+  }
+
+  if loss is some(problem) and not @is_superseded() {
+    fail in_place("{@path}: {problem}", replaced, "the result is incomplete and mustn't be used")
+  }
+}
+
+// Another merge may have replaced the folder already, and be removing its tables.
+fn Draft.is_superseded(self) -> Bool {
+  (@above.stat(@name) is some(now) and not now.is_same_file(@identity)) catch _ { false }
+}
+
+fn in_place(problem: Str, replaced: Bool, caveat: Str) -> Unfinished {
+  old_folder = if replaced { ". The old folder was replaced" } else { "" }
+  Unfinished { message: "{problem}. The new folder is in place{old_folder}, but {caveat}" }
+}
+
+fn Draft.first_loss(self) -> Text? {
+  for (name, size) in @tables {
+    found = @folder.stat(name) else return "the new table {name} has gone missing"
+    if found.kind is not :file or found.size != size { return "the new table {name} was changed" }
+  }
+
+  none
+}
