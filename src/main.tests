@@ -1656,3 +1656,73 @@ test "a plain merge follows the folder above it, if that's renamed" with scenari
     expect ended.exit_code == 0
   })
 }
+
+const may_not_last = "but that may not survive a power cut"
+const cant_tell = "sst can't tell whether"
+
+test "if only the last sync fails, the message says that the output is in place" with scenarios {
+  (command, name, done) = each(
+    ("pack listing -o t", "t", "The new table is in place"),
+    (orchard_merge, "merged", "The new folder is in place"),
+  )
+  with_tables(orchard, () => {
+    write_file("listing", "put a 1 x")
+
+    // Each round lets one more sync through, until the output appears.
+    for syncs in 0..20 {
+      scenarios.main_host().edit_disk((edit disk) => { disk.syncs_before_failure = syncs })
+      ended = run_command(command)
+      if finished_files().size > 3 {
+        expect ended == refusal(3, "{name}: the system reported an error. {done}, {may_not_last}")
+        return
+      }
+    }
+
+    panic("the output never appeared")
+  })
+}
+
+test "if the disk fails for good just after the swap, the message says that it can't tell"
+    with scenarios {
+  operation = each(1..=200)
+  with_old_merge(() => {
+    old_files = merged_files()
+    (ended, has_swapped) = sim.pause_at_file_operation(
+      operation,
+      1m,
+      () => run_command(orchard_redo),
+      _ => {
+        if merged_files() == old_files { return false }
+        scenarios.main_host().edit_disk((edit disk) => { disk.failing_calls = List.filled(500, 0) })
+        true
+      },
+    )
+
+    if has_swapped == true and ended.exit_code != 0 {
+      expect ended.stderr.contains(cant_tell)
+        or ended.stderr.contains("The old folder was replaced")
+    }
+  })
+}
+
+test "a merge that loses to another doesn't say that it replaced the old folder" with scenarios {
+  operation = each(1..=200)
+  with_old_merge(() => {
+    old_files = merged_files()
+    (ended, _) = sim.pause_at_file_operation(
+      operation,
+      1m,
+      () => run_command(orchard_redo),
+      _ => {
+        if merged_files() != old_files { return }
+        rename("merged", "gone")
+        write_file("merged/1.sst", "the winner's")
+        scenarios.main_host().edit_disk((edit disk) => { disk.failing_syncs = 1 })
+      },
+    )
+
+    if read_file_bytes("merged/1.sst") is not none {
+      expect not ended.stderr.contains("was replaced") and not ended.stderr.contains("in place")
+    }
+  })
+}

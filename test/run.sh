@@ -42,6 +42,7 @@ cat old.sst new.sst | cmp - inputs
 if [ -e /dev/full ]; then
   expect_exit 101 sh -c '"$PROGRAM" compact old.sst new.sst -s 4 -s 5 --out unreported > /dev/full'
   diff -r merged unreported
+  expect_text err 'The new folder is in place'
 fi
 
 # More inputs than can be open at once are refused.
