@@ -1726,3 +1726,33 @@ test "a merge that loses to another doesn't say that it replaced the old folder"
     }
   })
 }
+
+test "whatever fails, a run's message is true of what's at its output" with scenarios {
+  set_time_limit(120s)
+  (command, first_table, calls) = each(
+    ("pack listing -o t", "t", 40),
+    ("pack listing -o same", "same", 40),  // That already has the bytes that it would write.
+    (orchard_merge, "merged/000001.sst", 130),
+    (orchard_redo, "merged/000001.sst", 200),
+  )
+  call = each(0..=calls)
+  is_for_good = each(true, false)
+  with_tables(orchard + [("same", "put a 1 x")], () => {
+    write_file("listing", "put a 1 x")
+    if command == orchard_redo { write_file(first_table, "") }
+    before = read_file_bytes(first_table)
+    failing = List.filled_by(if is_for_good { 500 } else { 1 }, i => if i == 0 { call } else { 0 })
+    scenarios.main_host().edit_disk((edit disk) => { disk.failing_calls = failing })
+    ended = run_command(command)
+    unused = scenarios.main_host().edit_disk((edit disk) => replace(edit disk.failing_calls, []))
+    if call == calls { expect unused.size == failing.size }  // So no call was left out.
+    if ended.exit_code == 0 { return }
+
+    // One failed call is no reason not to know.
+    if is_for_good and ended.stderr.contains(cant_tell) { return }
+    is_in_place = read_file_bytes(first_table) != before
+    expect ended.stderr.contains("is in place") == is_in_place
+    expect ended.stderr.contains("was replaced") == (is_in_place and command == orchard_redo)
+    expect not ended.stderr.contains(cant_tell)
+  })
+}
