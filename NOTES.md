@@ -21,6 +21,7 @@
 14. A merge that can't be finished leaves the old folder as it was. Not even a killed one leaves a mix of old and new tables there.
 15. `--replace` never removes a table that came while the new ones were being chosen or written.
 16. A merge that exits with 0 left every table that it reports.
+17. If a failed run's own output is in place, or it can't tell, its message says which. A merge that put nothing there never claims that it did.
 
 ## Other rules
 - A version is a whole number from 0 to 2^64 - 1, and keys are ordered byte by byte. The order of the inputs doesn't change what's written.
@@ -37,7 +38,8 @@
 - `--replace` exits with 3 if the old folder holds an input or one of the store's tables, however it's named. A copy or a hard link is another file. Whatever isn't a plain DIGITS.sst is named first, then an input, then a left-out table.
 - A merge with `--replace` begins by looking at the old folder, though a bad input is still reported first. The old tables are counted once the new ones are written, so one that's removed meanwhile doesn't stop the merge.
 - An old table counts as new if its time of change has moved, since that's all that shows a rewrite by `cp -p`. So a `chmod`, a `chown` or a new hard link during the merge stops it too.
-- If the disk fails just after the new folder has taken the old one's place, the swap isn't undone. The exit code is 3, and the message says that the old folder was replaced.
+- If the disk fails just after the output has got its name, that isn't undone, and nor is a swap. The exit code is 3, even if all that failed was the last check of the new tables.
+- A failed `pack` knows its table by its bytes, so it also says that it's in place if another run has just put the same table there.
 - A merge whose folder another has already replaced, by the time of its last check, has still succeeded.
 - Without `--replace`, a merge whose folder above is renamed finishes there.
 - A `compact` or `pack` that's killed leaves a hidden folder or file beside its output, which the next run into that name removes. So both refuse an input that is such a file or is inside such a folder, until it's moved.

@@ -1,7 +1,6 @@
 // Writes what survives a merge into a new folder of tables.
 import error
 import file_trees { TreeWriter }
-import io
 import system
 import ./draft { Draft }
 import ./entries { RangeDeletion, Revision, Row, Version, is_oldest_first }
@@ -174,7 +173,7 @@ pub fn compact(plan: Plan, target_size: Int, output: Output) -> List<Text> {
     report.push("left out {store.left_out.size.with_noun("table", "tables")}")
   }
 
-  var outgoing: io.Stat? = none, written: Draft? = none
+  var written: Draft? = none
   file_trees.save_tree_with(output.path, options, (edit tree) => {
     tree.add_folder("")  // Even a merge with no tables takes an old folder's place.
     var draft = Draft.open(output.path, output.above)
@@ -184,23 +183,16 @@ pub fn compact(plan: Plan, target_size: Int, output: Output) -> List<Text> {
     // All that's in the old folder is about to go, and more may have come during a long merge.
     if output.old_folder?.look_again() is some(count) and output.replaces {
       report.push("replaced {count.with_noun("old table", "old tables")}")
-      outgoing = io.stat(output.path)
+      draft.replaces = true
     }
 
     written = draft
   }) catch error.Error(problem) {
-    // The last sync follows the swap, so its failure mustn't pass for one that changed nothing.
-    if outgoing is some(before)
-        and io.stat(output.path) is some(now)
-        and not now.is_same_file(before) {
-      warning = "The old folder was replaced, but that may not survive a power cut"
-      fail error.other(system.unquoted_line("{problem.operator_message()}. {warning}"))
-    }
-
+    if written is some(draft) { draft.fail_with(problem.operator_message()) }
     fail problem
   }
 
-  (written else panic("the save succeeded")).check_saved(replaced: outgoing is not none)
+  (written else panic("the save succeeded")).check_saved()
   report
 }
 

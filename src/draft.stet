@@ -15,6 +15,7 @@ pub type Draft {
   folder: io.Folder,
   identity: io.Stat,
   tables: List<(Text, Size)> = [],
+  pub replaces: Bool = false,  // Whether an old folder is to go when this one gets its name.
 }
 
 // Opens the hidden folder of the save to `path` that's under way. `above` is the folder that `path`
@@ -60,15 +61,30 @@ pub fn Draft.check_hidden(self) fails Unfinished | io.Error {
 }
 
 // A table can also go during the last syncs, when it's too late to keep the folder from appearing.
-pub fn Draft.check_saved(self, replaced: Bool) fails Unfinished {
+pub fn Draft.check_saved(self) fails Unfinished {
   loss = @first_loss() catch e {
-    problem = io.error(@path, e.reason).unquoted()
-    fail in_place(problem, replaced, "the new tables couldn't be checked")
+    fail @in_place(io.error(@path, e.reason).unquoted(), "the new tables couldn't be checked")
   }
 
   if loss is some(problem) and not @is_superseded() {
-    fail in_place("{@path}: {problem}", replaced, "the result is incomplete and mustn't be used")
+    fail @in_place("{@path}: {problem}", "the result is incomplete and mustn't be used")
   }
+}
+
+// A save can fail after the folder has its name, so this adds to `problem` what's there now.
+pub fn Draft.fail_with(self, problem: Str) fails Unfinished {
+  found = @above.stat(@name) catch _ {
+    fail Unfinished {
+      message: "{problem}, and sst can't tell whether {@path} now holds the new tables",
+    }
+  }
+
+  if not (found is some(now) and now.is_same_file(@identity)) {
+    fail Unfinished { message: problem }
+  }
+
+  @check_saved()
+  fail @in_place(problem, "that may not survive a power cut")
 }
 
 // Another merge may have replaced the folder already, and be removing its tables.
@@ -76,8 +92,8 @@ fn Draft.is_superseded(self) -> Bool {
   (@above.stat(@name) is some(now) and not now.is_same_file(@identity)) catch _ { false }
 }
 
-fn in_place(problem: Str, replaced: Bool, caveat: Str) -> Unfinished {
-  old_folder = if replaced { ". The old folder was replaced" } else { "" }
+fn Draft.in_place(self, problem: Str, caveat: Str) -> Unfinished {
+  old_folder = if @replaces { ". The old folder was replaced" } else { "" }
   Unfinished { message: "{problem}. The new folder is in place{old_folder}, but {caveat}" }
 }
 

@@ -118,7 +118,29 @@ fn pack(source: cli.FileOrDash, out: Path) {
     fail Failure { exit_code: bad_input, message: "{source.text()}:{e.line_number}: {e.message}" }
   }
 
-  io.save_new_private(out, bytes)
+  save_table(out, bytes)
+}
+
+// The last sync comes after the table has its name, so a failure doesn't mean that it isn't there.
+fn save_table(out: Path, bytes: [u8]) {
+  before = io.stat_no_follow(out)
+  io.save_new_private(out, bytes) catch e {
+    if e.reason is :exists { fail e }
+    is_in_place = has_gained(out, before, bytes) catch _ {
+      message = "{e.unquoted()}, and sst can't tell whether {out} now holds the new table"
+      fail Failure { exit_code: write_failed, message }
+    }
+
+    if not is_in_place { fail e }
+    message = "{e.unquoted()}. The new table is in place, but that may not survive a power cut"
+    fail Failure { exit_code: write_failed, message }
+  }
+}
+
+// Whether a file with just these bytes has come to `path`, which had `before`.
+fn has_gained(path: Path, before: io.Stat?, bytes: [u8]) -> Bool {
+  now = io.stat_no_follow(path) else return false
+  now != before and now.kind is :file and now.size == bytes.size and io.read(path) == bytes
 }
 
 fn dump(file: cli.File) {
@@ -186,6 +208,11 @@ fn run_compact(files: Files, options: Compact) {
   replaces = outgoing is some(folder) and folder.should_replace(with_names(files), planned.store)
   output = compact.Output { path: out, above, old_folder: outgoing, replaces }
   for line in compact.compact(planned, options.target_size.bytes, output) { print_line(line) }
+
+  // Lost output makes the exit code 101. If it's busy, it's only waiting for its reader.
+  if Stdout.flush() is :failed(reason) and reason is not :busy {
+    Log.line("sst: The new folder is in place, but its report was lost")
+  }
 }
 
 fn run(command: Command) {
