@@ -40,7 +40,7 @@
 - An old table counts as new if its time of change has moved, since that's all that shows a rewrite by `cp -p`. So a `chmod`, a `chown` or a new hard link during the merge stops it too.
 - If the disk fails just after the output has got its name, that isn't undone, and nor is a swap. The exit code is 3, even if all that failed was the last check of the new tables.
 - A failed `pack` knows its table by its bytes, so it also says that it's in place if another run has just put the same table there.
-- A merge whose folder another has already replaced, by the time of its last check, has still succeeded.
+- A merge exits with 3 if another folder has its output's name by the time of its last check, even if that's a later merge's, since it can't then show that it left its tables.
 - Without `--replace`, a merge whose folder above is renamed finishes there.
 - A `compact` or `pack` that's killed leaves a hidden folder or file beside its output, which the next run into that name removes. So both refuse an input that is such a file or is inside such a folder, until it's moved.
 - `pack` reports a listing's first `incomplete-listing` line ahead of any other fault in it. As on any line, spaces around the word don't matter.

@@ -62,34 +62,40 @@ pub fn Draft.check_hidden(self) fails Unfinished | io.Error {
 
 // A table can also go during the last syncs, when it's too late to keep the folder from appearing.
 pub fn Draft.check_saved(self) fails Unfinished {
-  loss = @first_loss() catch e {
+  // The name is looked at last, since a merge that replaces the folder also removes its tables.
+  (loss, holder) = (@first_loss(), @holder()) catch e {
     fail @in_place(io.error(@path, e.reason).unquoted(), "the new tables couldn't be checked")
   }
 
-  if loss is some(problem) and not @is_superseded() {
-    fail @in_place("{@path}: {problem}", "the result is incomplete and mustn't be used")
+  if holder is :another {
+    problem = loss else "the new tables aren't there"
+    fail Unfinished { message: "{@path}: {problem}, as another folder has taken this one's place" }
   }
+
+  problem = "{@path}: {loss else return}"
+  if holder is :nothing { fail Unfinished { message: problem } }
+  fail @in_place(problem, "the result is incomplete and mustn't be used")
 }
 
 // A save can fail after the folder has its name, so this adds to `problem` what's there now.
 pub fn Draft.fail_with(self, problem: Str) fails Unfinished {
-  found = @above.stat(@name) catch _ {
+  holder = @holder() catch _ {
     fail Unfinished {
       message: "{problem}, and sst can't tell whether {@path} now holds the new tables",
     }
   }
 
-  if not (found is some(now) and now.is_same_file(@identity)) {
-    fail Unfinished { message: problem }
-  }
-
+  if holder is not :this_one { fail Unfinished { message: problem } }
   @check_saved()
   fail @in_place(problem, "that may not survive a power cut")
 }
 
-// Another merge may have replaced the folder already, and be removing its tables.
-fn Draft.is_superseded(self) -> Bool {
-  (@above.stat(@name) is some(now) and not now.is_same_file(@identity)) catch _ { false }
+// What has the output's name.
+type Holder = this_one | another | nothing
+
+fn Draft.holder(self) -> Holder {
+  found = @above.stat(@name) else return :nothing
+  if found.is_same_file(@identity) { :this_one } else { :another }
 }
 
 fn Draft.in_place(self, problem: Str, caveat: Str) -> Unfinished {

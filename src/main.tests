@@ -1208,10 +1208,13 @@ test "whatever fails, the folder is all old or all new" with scenarios {
 
 test "two merges that replace one folder take turns" with scenarios {
   other = "compact old -o merged {each("", "--replace")}"
-  with_old_merge(() => check_concurrent(orchard_redo, other, busy: [
-    "busy",
-    "since the merge began",
-  ]))
+  giving_way: List<Text> = ["busy", "since the merge began", "another folder has taken"]
+  with_old_merge(() => {
+    // A merge also gives way if its folder is replaced before it has checked it. The other then
+    // counts that folder's three tables, so the old one has as many.
+    write_file("merged/8.sst", "")
+    check_concurrent(orchard_redo, other, busy: giving_way)
+  })
 }
 
 test "late damage, a conflict or a full disk leaves the old folder as it was" with scenarios {
@@ -1754,5 +1757,27 @@ test "whatever fails, a run's message is true of what's at its output" with scen
     expect ended.stderr.contains("is in place") == is_in_place
     expect ended.stderr.contains("was replaced") == (is_in_place and command == orchard_redo)
     expect not ended.stderr.contains(cant_tell)
+  })
+}
+
+test "a merge fails if its whole hidden folder is exchanged for an empty one" with scenarios {
+  operation = each(1..=130)
+  with_tables(orchard, () => {
+    (ended, is_exchanged) = sim.pause_at_file_operation(
+      operation,
+      1m,
+      () => run_command(orchard_merge),
+      _ => {
+        path = hidden("000001.sst") else return false
+        folder = path.cut_last('/').0
+        rename(folder, "elsewhere")
+        make_folder(folder)
+        true
+      },
+    )
+
+    if operation == 130 { expect is_exchanged is none }  // So no operation was left out.
+    expect ended.exit_code == if is_exchanged == true { 3 } else { 0 }
+    expect not ended.stderr.contains("is in place")
   })
 }
