@@ -1,8 +1,7 @@
 # Notes
 
 ## Open questions
-- Should `--replace` ever remove an input? It's refused for now, by rule 4, so a folder can't be compacted in place.
-- Should `--store` with `--replace` redo a merge whose folder is inside the store? It's refused for now, by rule 10, unless that folder is empty. Its tables are the store's, and nothing marks them as an earlier try rather than a level of live data. A folder outside the store can be redone freely.
+None.
 
 ## Rules that must always hold
 1. Every key reads the same after a merge as before it, at each retained snapshot and in the latest state.
@@ -36,6 +35,7 @@
 - Output tables are numbered in the order of their keys, from 000001.sst unless `--store` finds a higher number. If nothing survives, the folder is empty.
 - Without `--replace`, the output must not exist, even as an empty folder. The folder above it always must. Swapping the new tables in for the inputs is left to the user.
 - `--replace` exits with 3 if the old folder holds an input or one of the store's tables, however it's named. A copy or a hard link is another file. Whatever isn't a plain DIGITS.sst is named first, then an input, then a left-out table.
+- So a folder can't be compacted in place, and a `--store` merge whose folder is inside the store can't be redone unless that folder is empty.
 - A merge with `--replace` begins by looking at the old folder, though a bad input is still reported first. The old tables are counted once the new ones are written, so one that's removed meanwhile doesn't stop the merge.
 - An old table counts as new if its time of change has moved, since that's all that shows a rewrite by `cp -p`. So a `chmod`, a `chown` or a new hard link during the merge stops it too.
 - If the disk fails just after the output has got its name, that isn't undone, and nor is a swap. The exit code is 3, even if all that failed was the last check of the new tables.
