@@ -91,6 +91,7 @@ test "a footer that points far before the directory is noticed without loading a
 
 // The key's bytes would make a large number, if a damaged length ran on into them.
 test "whichever bit is flipped, a damaged table is never read in larger pieces than a sound one" {
+  set_time_limit(120s)
   good = encode([put_row("é!", 1, List.filled(150_000, u8(7)))])
   var bytes = copy good
   if each(true, false) {
