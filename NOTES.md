@@ -4,23 +4,17 @@
 None.
 
 ## Rules that must always hold
-1. Every key reads the same after a merge as before it, at each retained snapshot and in the latest state.
-2. Deleted data never comes back: a deletion stays whenever an omitted file might hold an older value beneath it.
+1. Every key reads the same after a merge as before it, at each retained snapshot and in the latest state. With `--store`, that goes for the whole store, once the new tables are in place of the inputs.
+2. Deleted data never comes back: a deletion stays whenever an omitted file might hold an older value beneath it. `--store` keeps an extra deletion only if an older value really is beneath it.
 3. All versions of one key, and the range deletions over it, go into the same output file.
-4. My input files are never changed, and the output appears whole or not at all.
-5. A damaged file, or two files that contradict each other, stop the merge. Nothing is guessed.
+4. My input files are never changed, and the output appears whole or not at all. A merge that exits with 0 left a folder that holds every table that it reports, and nothing else. One that can't be finished leaves the old folder as it was, and not even a killed one leaves a mix of old and new tables there.
+5. A damaged input, or two inputs that contradict each other, stop the merge. So does any damage or contradiction that `--store` notices in a left-out table. Nothing is guessed.
 6. The explanation of an entry says what the merge really does with it.
-7. If `dump` reports that it couldn't read a table, packing what it printed makes no table.
-8. A table that `dump` reads to the end packs back to the same entries.
-9. No other user can read a table that this program writes, finished or not, until I allow it.
-10. With `--store`, and the new tables in place of the inputs, the whole store reads the same at every retained snapshot and in the latest state.
-11. `--store` saves no deletion from being dropped unless an older value is really beneath it.
-12. Moving the new tables into the store replaces no table.
-13. Once a merge with `--replace` has succeeded, its folder holds the new tables and nothing else.
-14. A merge that can't be finished leaves the old folder as it was. Not even a killed one leaves a mix of old and new tables there.
-15. `--replace` never removes a table that came while the new ones were being chosen or written.
-16. A merge that exits with 0 left every table that it reports.
-17. If a failed run's own output is in place, or it can't tell, its message says which. A merge that put nothing there never claims that it did.
+7. A table that `dump` reads to the end packs back to the same entries. If `dump` reports that it couldn't read a table, packing what it printed makes no table.
+8. No other user can read a table that this program writes, finished or not, until I allow it.
+9. Moving a `--store` merge's new tables into the store replaces no table that was there when it ran.
+10. `--replace` never removes a table that came while the new ones were being chosen or written.
+11. If a failed run's own output is in place, or it can't tell, its message says which. A merge that put nothing there never claims that it did.
 
 ## Other rules
 - A version is a whole number from 0 to 2^64 - 1, and keys are ordered byte by byte. The order of the inputs doesn't change what's written.
