@@ -1781,3 +1781,58 @@ test "a merge fails if its whole hidden folder is exchanged for an empty one" wi
     expect not ended.stderr.contains("is in place")
   })
 }
+
+test "an input may be named twice, and so may an option, unless there's a store" with scenarios {
+  text = "put apple 1 green\nput apple 3 red\nput kiwi 6 sour\nput lime 1 tart\ndelete-range a m 9"
+  with_tables([("s/old.sst", text)], () => {
+    expect output_of("compact s/old.sst s/old.sst -s 5 -t 1M -t 40 --out merged") == [
+      "000001.sst: 59 bytes, keys apple to apple in 1 block, 1 range deletion",
+      "000002.sst: 57 bytes, keys lime to lime in 1 block, 1 range deletion",
+      "kept 3 entries in 2 tables, and dropped 7",
+    ]
+    input = "./merged/../merged/000002.sst"
+    expect run_command("compact {input} --out merged --replace")
+      == cant_replace("merged", "it holds the input {input}")
+    expect output_of("get lime merged/000002.sst --snapshot 5") == ["tart"]
+    expect run_command("get lime merged/000002.sst") == refusal(1, "lime has no value")
+    expect run_command("explain s/old.sst --store s --key apple --key lime")
+      == refusal(2, "--key was given twice (see --help)")
+  })
+}
+
+test "a listing can't be inside what a killed merge left behind" with scenarios {
+  name = ".partial-tree-of-merged/listing"
+  with_tables([], () => {
+    write_file(name, "put a 1 x\n")
+    expect run_command("pack {name} --out new.sst")
+      == refusal(2, "{name}: it was left by an unfinished merge or pack, so move it first")
+  })
+}
+
+test "of several faults, a merge reports the first in a fixed order" with scenarios {
+  leftover = ".partial-tree-of-m/1.sst"
+  faults: List<(Text, Text)> = [
+    ("--omit a b.sst", "--omit takes keys"),
+    ("--bogus", "unknown option"),
+    ("-t 1 -t 2", "given twice"),
+    ("gone.sst", "gone.sst: no such file"),
+    (leftover, "left by an unfinished merge"),
+    ("outside", "isn't one of the tables of the store"),
+    ("--replace", "notes.txt isn't a plain file"),
+  ]
+  first = each(0..faults.size)
+  with_tables([("s/1.sst", ""), ("outside", ""), (leftover, "")], () => {
+    write_file("mine/notes.txt", "Keep this.\n")
+
+    // They're typed last first, so that their order in the command line doesn't decide.
+    typed = faults[first..].map(fault => fault.0).reversed().join(" ")
+    expect run_command("compact s/1.sst {typed} --store s -o mine").stderr.contains(faults[first].1)
+  })
+}
+
+test "explain reads what a killed merge left behind, since it removes nothing" with scenarios {
+  name = ".partial-tree-of-m/1.sst"
+  with_tables([(name, "put a 1 x")], () => {
+    expect output_of("explain {name}") == ["keep put a 1 in {name}: the latest state reads it"]
+  })
+}
