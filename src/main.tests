@@ -1,39 +1,24 @@
 // These tests run the real main on a simulated machine.
+// How `dump` ends if it can't read its table, after it has printed `lines`.
 import file_details
 import random
-import server/scenarios {
-  CommandResult, check_all_or_nothing, check_concurrent, read_file_bytes, run_command,
-  start_command, write_file,
-}
-
 import sim
-
+import server/scenarios {
+  CommandResult, check_all_or_nothing, check_concurrent, read_file_bytes, run_command, write_file,
+}
 import ./builder { Builder }
 import ./entries { Key, RangeDeletion, Revision }
 import ./model { Fact, Home, Scale, Stamp, Write }
 import ./reasons { Evidence, Remark }
 import ./samples { rows_of }
-
-// Runs a test's commands on a machine that has a table for each of these names and listings.
-fn with_tables(listings: [(Str, Str)], scene: fn()) {
-  scenarios.run(main, autostart: false, () => {
-    for (name, text) in listings { write_file(name, listing.pack(text)) }
-    scene()
-  })
+import ./scenes/fixtures {
+  orchard, orchard_merge, orchard_redo, paired_listing, with_fruit_store, with_old_merge,
+}
+import ./scenes/machine {
+  cant_replace, disk_files, disk_names, finished_files, full_sizes, leftover_of, make_folder,
+  merged_files, output_of, refusal, rename, with_tables,
 }
 
-// Returns the lines that a command prints, and expects it to succeed.
-fn output_of(arguments: Str) -> List<Text> {
-  ended = run_command(arguments)
-  expect (ended.exit_code, ended.stderr) == (0, "")
-  ended.stdout.lines().map(line => Text(line))
-}
-
-fn refusal(exit_code: Int, message: Str) -> CommandResult {
-  CommandResult { exit_code, stderr: "sst: {message}\n" }
-}
-
-// How `dump` ends if it can't read its table, after it has printed `lines`.
 fn failed_dump(message: Str, lines: Str = "") -> CommandResult {
   CommandResult { ..refusal(2, message), stdout: "{lines}incomplete-listing\n" }
 }
@@ -266,22 +251,6 @@ test "tables that contradict each other are refused" with scenarios {
   })
 }
 
-const orchard: List<(Str, Str)> = [
-  ("old", "put apple 1 green\nput apple 3 red\nput fig 2 dry\nput kiwi 6 sour\nput lime 1 tart"),
-  (
-    "new",
-    """
-      delete apple 7
-      delete cherry 8
-      put fig 2 dry
-      delete plum 4
-      delete-range k m 9
-      delete-range m p 9
-      delete-range r t 9
-      """,
-  ),
-]
-
 test "explain gives each kind of reason" with scenarios {
   with_tables(orchard, () => {
     expect output_of("explain old new --snapshot 5 --omit p r") == [
@@ -372,13 +341,6 @@ test "a target size is at least a byte, in units of 1,024" with scenarios {
     expect output_of("compact t -o two -t 1000").last()
       == "kept 2 entries in 2 tables, and dropped 0"
     expect output_of("compact t -o one -t 1K").last() == "kept 2 entries in 1 table, and dropped 0"
-  })
-}
-
-// Returns the size of each table but the last, which may be of any size.
-fn full_sizes(folder: Str, report: [Text]) -> List<Int> {
-  report[..max(report.size - 2, 0)].map(summary => {
-    (read_file_bytes("{folder}/{summary.cut(':').0}") else panic("it was reported")).size
   })
 }
 
@@ -663,8 +625,6 @@ test "so does a crowded merge of tables that have several blocks" with scenarios
   try_crowded_merge(each(400..500), is_bulky: true)
 }
 
-const orchard_merge = "compact old new -o merged -s 5 --omit p r -t 50"
-
 test "whatever fails, the folder is whole or missing" with scenarios {
   with_tables(orchard, () => check_all_or_nothing(orchard_merge))
 }
@@ -673,10 +633,6 @@ test "of two merges into one folder, only one succeeds, and a reader sees all or
     with scenarios {
   other = each("compact old -o merged", "info merged/000001.sst merged/000003.sst")
   with_tables(orchard, () => check_concurrent(orchard_merge, other, busy: ["in progress"]))
-}
-
-fn disk_files() -> Map<Text, List<u8>> {
-  scenarios.main_host().edit_disk((edit disk) => disk.files)
 }
 
 test "damage or a conflict that's found late leaves nothing behind" with scenarios {
@@ -754,11 +710,6 @@ fn expect_refused_only_if(is_needed: Bool, arguments: Str, faulty: [u8]) {
   if is_needed { expect after.exit_code == 2 } else { expect after == before }
 }
 
-// The table has the even keys from 20 to 30, two to a block.
-fn paired_listing() -> Text {
-  List.filled_by(6, i => "put {20 + 2 * i} 1 {"x".repeat(9000)}").join("\n")
-}
-
 test "a command about one key is refused just for the damage and conflicts that bear on it"
     with scenarios {
   key = each(19..32)
@@ -805,23 +756,6 @@ test "a table that a killed merge left behind is refused, and not removed" with 
   })
 }
 
-// Kills a command as it saves, and returns the path of a table that it leaves behind. So these
-// tests don't depend on what the library calls its unfinished files.
-fn leftover_of(arguments: Str) -> Text {
-  before = disk_files()
-  scenarios.set_disk_fault(:slow(1s))
-  process = start_command(arguments)
-  scenarios.wait_for(1m, () => new_table(before) is not none)
-  process.signal(:kill)
-  scenarios.set_disk_fault(:ok)
-  new_table(before) else panic("it was there before the kill")
-}
-
-fn new_table(before: Map<Text, List<u8>>) -> Text? {
-  files = disk_files()
-  try files.keys().first_where(path => not before.has(path) and files[path].ends_with("SSTABLE1"))
-}
-
 test "whatever a killed merge was to be called, its tables can't be inputs" with scenarios {
   name = "m".repeat(each(1, 230, 240, 255))
   with_tables(orchard, () => {
@@ -840,48 +774,6 @@ test "a listing can't be the file that a killed pack left behind" with scenarios
     before = disk_files()
     expect run_command("pack {leftover} -o t").exit_code == 2
     expect disk_files() == before
-  })
-}
-
-const fruit_store: List<(Str, Str)> = [
-  (
-    "store/L1/000041.sst",
-    """
-      put apple 1 green
-      put date 0 raw
-      put fig 8 late
-      delete kiwi 1
-      put lime 9 tied
-      put plum 1 hard
-      put plum 2 soft
-      put plum 8 back
-      put quince 3 gold
-      put rye 6 dark
-      put t 1 edge
-      """,
-  ),
-  (
-    "store/000007.sst",
-    """
-      delete apple 4
-      put apple 5 red
-      delete cherry 4
-      put date 1 dry
-      delete date 6
-      delete fig 6
-      delete plum 4
-      delete-range k m 9
-      delete-range q s 7
-      delete-range s t 7
-      """,
-  ),
-]
-
-fn with_fruit_store(scene: fn()) {
-  with_tables(fruit_store, () => {
-    write_file("store/LOCK", "")
-    write_file("store/L1/notes.txt", "Not a table.\n")
-    scene()
   })
 }
 
@@ -1088,12 +980,6 @@ const split_fruit: List<Text> = [
   "kept 2 entries in 2 tables, and dropped 1",
 ]
 
-fn disk_names() -> List<Text> { disk_files().keys().sorted() }
-
-fn cant_replace(folder: Str, reason: Str) -> CommandResult {
-  refusal(3, "{folder}: it can't be replaced, as {reason}")
-}
-
 test "a merge can be redone with --replace, and all of the old tables go" with scenarios {
   with_tables([fruit], () => {
     write_file("bad.sst", "Not a table.\n")
@@ -1194,14 +1080,6 @@ test "only compact takes --replace" with scenarios {
   })
 }
 
-// The old folder has a name that the new one reuses, and one that it doesn't.
-fn with_old_merge(scene: fn()) {
-  old_tables: List<(Str, Str)> = [("merged/000001.sst", "put a 1 x"), ("merged/7.sst", "put b 1 y")]
-  with_tables(orchard + old_tables, scene)
-}
-
-const orchard_redo = "{orchard_merge} --replace"
-
 test "whatever fails, the folder is all old or all new" with scenarios {
   with_old_merge(() => check_all_or_nothing(orchard_redo))
 }
@@ -1263,11 +1141,6 @@ test "a file that comes while the tables are being written isn't removed" with s
       expect ended.exit_code == 0
     }
   })
-}
-
-fn merged_files() -> List<(Text, List<u8>)> {
-  files = disk_files()
-  disk_names().filter(name => name.starts_with("merged/")).map(name => (name, files[name]))
 }
 
 test "whichever call of the disk fails, a merge that stops leaves the old folder or says otherwise"
@@ -1400,26 +1273,6 @@ test "wherever it stands, the first word of an --omit that ends in .sst is refus
       expect not ended.stderr.contains("takes keys")
     }
   })
-}
-
-// Does what another program might, even while a command is paused.
-fn rename(from: Str, to: Str) {
-  scenarios.main_host().edit_disk((edit disk) => {
-    with Fs = edit disk {
-      expect Fs.rename(:path(system.any_path(from)), :path(system.any_path(to))) is :done
-    }
-  })
-}
-
-fn make_folder(path: Str) {
-  scenarios.main_host().edit_disk((edit disk) => { disk.folders[path] = true })
-}
-
-// Leaves out unfinished files, and those that are open but have no name left.
-fn finished_files() -> Map<Text, List<u8>> {
-  var files = disk_files()
-  files.retain((path, _) => not store.is_leftover(path) and not path.starts_with("\0"))
-  files
 }
 
 // Pauses a merge at each of its file operations. If it has opened its last input by then, and
