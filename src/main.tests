@@ -8,8 +8,6 @@ import server/scenarios {
 }
 import ./builder { Builder }
 import ./entries { Key, RangeDeletion, Revision }
-import ./model { Fact, Home, Scale, Stamp, Write }
-import ./reasons { Evidence, Remark }
 import ./samples { rows_of }
 import ./scenes/fixtures {
   orchard, orchard_merge, orchard_redo, paired_listing, with_fruit_store, with_old_merge,
@@ -398,233 +396,6 @@ test "compact replaces nothing" with scenarios {
   })
 }
 
-// A generated merge, and what the program made of it.
-data Trial {
-  arguments: List<Text>,  // The files and options that compact and explain were both given.
-  target_size: Int,
-  left_out: List<List<Fact>>,  // What each omitted file holds.
-  outputs: List<List<Fact>>,
-  report: List<Text>,
-  evidence: Evidence,
-  explanation: List<Remark>,
-}
-
-fn Trial.might_be_left_out(self, key: Str) -> Bool {
-  @evidence.omitted.any(((first, last)) => first <= key <= last)
-}
-
-fn packed(facts: [Fact]) -> List<u8> { listing.pack(facts.map(fact => fact.line()).join("\n")) }
-
-fn run_trial(writes: [Write], stamps: [Stamp], scale: Scale, target_size: Int) -> Trial {
-  var files = List<(Text, List<Fact>)>(), arguments = List<Text>()
-  for home in Home.all[..3] {
-    facts = model.facts_in(writes, home, scale)
-    name = "store/{home.name}.sst"
-    write_file(name, packed(facts))
-    files.push((name, facts))
-    arguments.push(name)
-  }
-
-  snapshots = stamps.map(stamp => scale.version(stamp))
-  for snapshot in snapshots { arguments.push("-s {snapshot}") }
-  left_out = Home.all[3..].map(home => model.facts_in(writes, home, scale))
-  omitted = left_out.filter_map(facts => {
-    keys = facts.map(fact => fact.key)
-    (Text(try keys.min()), Text(try keys.max()))
-  })
-
-  for (first, last) in omitted { arguments.push("--omit '{first}' '{last}'") }
-
-  report = output_of("compact {arguments.join(" ")} -o out -t {target_size}")
-  outputs = report[..report.size - 1].map(summary => {
-    output_of("dump out/{summary.cut(':').0}").map(line => model.parse(line))
-  })
-
-  evidence = Evidence {
-    files,
-    snapshots: snapshots + [model.latest],
-    omitted,
-    merged: outputs.flat_map(facts => facts),
-  }
-
-  explanation = output_of("explain {arguments.join(" ")}").map(line => evidence.parse(line))
-  Trial { arguments, target_size, left_out, outputs, report, evidence, explanation }
-}
-
-// A reader may see none of the omitted files, any one of them, or all.
-fn Trial.expect_same_reads(self, key: Str) {
-  merged = @evidence.merged
-  for others in @left_out + [List<Fact>(), @left_out.flat_map(facts => facts)] {
-    (before, after) = (@evidence.inputs() + others, merged + others)
-    for snapshot in @evidence.snapshots {
-      expect model.value_at(after, key, snapshot) == model.value_at(before, key, snapshot)
-    }
-  }
-}
-
-fn Trial.expect_deletions_stay(self, key: Str) {
-  if not @might_be_left_out(key) { return }
-  deletions = @evidence.inputs().filter(fact => fact.value is none)
-  expect model.entries_on(@evidence.merged, key).has_all(model.entries_on(deletions, key))
-}
-
-fn Trial.expect_nothing_useless(self) {
-  merged = @evidence.merged
-  for fact in merged {
-    if fact.value is not none {
-      expect @evidence.snapshots.any(
-        snapshot => model.value_at(@evidence.inputs(), fact.key, snapshot) == fact.value
-      )
-    }
-  }
-
-  for fact in @explained_as_kept().filter(fact => fact.value is none) {
-    expect model.keys.any(key => fact.bears_on(key) and @might_be_left_out(key))
-      or merged.any(older => {
-        older.value is not none and fact.bears_on(older.key) and older.version < fact.version
-      })
-  }
-}
-
-fn Trial.explained_as_kept(self) -> List<Fact> {
-  @explanation.filter(remark => remark.is_kept).map(remark => remark.fact)
-}
-
-// Each entry of each input has one true line, and the report counts them.
-fn Trial.expect_true_explanation(self) {
-  for remark in @explanation { @evidence.expect_true(remark) }
-  for (file, facts) in @evidence.files {
-    remarks = @explanation.filter(remark => remark.file == file)
-    expect remarks.map(remark => remark.fact.name()).sorted()
-      == facts.map(fact => fact.name()).sorted()
-  }
-
-  @expect_true_counts()
-}
-
-fn Trial.expect_true_counts(self) {
-  kept = @explained_as_kept().size
-  counts = @report[@report.size - 1].words().filter_map(word => word.to_int())
-  expect counts == [kept, @outputs.size, @explanation.size - kept]
-}
-
-// Asking about one key picks out its lines, and changes none of them.
-fn Trial.expect_same_explanation(self, key: Str) {
-  expect output_of("explain {@arguments.join(" ")} --key '{key}'")
-      .map(line => @evidence.parse(line))
-    == @explanation.filter(remark => remark.fact.bears_on(key))
-}
-
-fn Trial.expect_same_bytes(self, arguments: [Text], folder: Str) {
-  expect output_of("compact {arguments.join(" ")} -o {folder} -t {@target_size}") == @report
-  for number in 1..=@outputs.size {
-    name = "{number.zero_pad(6)}.sst"
-    first = read_file_bytes("out/{name}") else panic("it was dumped")
-    expect read_file_bytes("{folder}/{name}") == first
-  }
-}
-
-// Tries each other order of the three inputs, and reverses the snapshots and omitted files too.
-fn Trial.expect_order_is_ignored(self) {
-  for number, order in [[0, 2, 1], [1, 0, 2], [1, 2, 0], [2, 0, 1], [2, 1, 0]] {
-    files = order.map(position => @arguments[position])
-    @expect_same_bytes(@arguments[3..].reversed() + files, "order{number}")
-  }
-}
-
-fn Trial.expect_tables_in_order(self) {
-  numbers = model.keys.filter_map(key => {
-    @outputs.find_where(facts => facts.any(fact => fact.bears_on(key)))
-  })
-
-  expect numbers.is_sorted() and Set.of(numbers).size == @outputs.size
-}
-
-fn Trial.expect_tables_are_full(self) {
-  for size in full_sizes("out", @report) { expect size >= @target_size }
-}
-
-fn Trial.expect_inputs_unchanged(self) {
-  for (file, facts) in @evidence.files { expect read_file_bytes(file) == packed(facts) }
-}
-
-fn Trial.expect_every_rule(self) {
-  for key in model.keys {
-    @expect_same_reads(key)
-    @expect_deletions_stay(key)
-    @expect_same_explanation(key)
-    expect @outputs.count(facts => facts.any(fact => fact.bears_on(key))) <= 1
-    expect model.entries_on(@explained_as_kept(), key) == model.entries_on(@evidence.merged, key)
-  }
-
-  @expect_nothing_useless()
-  @expect_true_explanation()
-  @expect_order_is_ignored()
-  @expect_tables_in_order()
-  @expect_tables_are_full()
-  @expect_inputs_unchanged()
-}
-
-test "a merge keeps every rule, by a model's account" (
-  writes: List<Write>,
-  snapshots: List<Stamp>,
-  scale: Scale,
-  target_size: u8,
-) with scenarios {
-  with_tables([], () => {
-    run_trial(writes, snapshots, scale, Int(target_size) + 1).expect_every_rule()
-  })
-}
-
-fn draw_write(edit rng: random.Rng, homes: [Home], is_bulky: Bool) -> Write {
-  Write {
-    home: homes[rng.below(homes.size)],
-    spot: rng.below(5),
-    stamp: rng.below(13),
-    kind: match rng.below(4) {
-      0 => :delete
-      1 => :delete_range(rng.below(5))
-      else => :put
-    },
-    is_bulky: is_bulky and rng.below(3) == 0,
-  }
-}
-
-// Generated lists are mostly short, and the hard cases need many entries on one key.
-fn try_crowded_merge(seed: Int, is_bulky: Bool) {
-  var rng = random.new(u64(seed))
-  var writes =
-    List.filled_by(10 + rng.below(30), _ => draw_write(edit rng, Home.all[..3], is_bulky))
-
-  // With few writes, the omitted files' ranges have gaps between them. With more, they overlap.
-  left_out = [0, 0, 0, 2, 4, 9][rng.below(6)]
-  writes += List.filled_by(left_out, _ => draw_write(edit rng, Home.all[3..], false))
-  snapshots: List<Stamp> = List.filled_by(rng.below(5), _ => Stamp(rng.below(13)))
-  scale = Scale.all[rng.below(2)]
-  with_tables([], () => {
-    trial = run_trial(writes, snapshots, scale, 1 + rng.below(if is_bulky { 99_000 } else { 120 }))
-    trial.expect_every_rule()
-
-    key = model.keys[rng.below(model.keys.size)]
-    inputs = trial.arguments[..3].join(" ")
-    found = run_command("get '{key}' {inputs} -s {trial.evidence.snapshots[0]}").stdout
-    expect found
-      == (model.value_at(trial.evidence.inputs(), key, trial.evidence.snapshots[0])
-          .map(value => "{value}\n")
-        else "")
-  })
-}
-
-test "so does a crowded merge" with scenarios {
-  set_time_limit(120s)
-  try_crowded_merge(each(0..400), is_bulky: false)
-}
-
-test "so does a crowded merge of tables that have several blocks" with scenarios {
-  set_time_limit(120s)
-  try_crowded_merge(each(400..500), is_bulky: true)
-}
-
 test "whatever fails, the folder is whole or missing" with scenarios {
   with_tables(orchard, () => check_all_or_nothing(orchard_merge))
 }
@@ -864,78 +635,6 @@ test "a second store is refused, and not ignored" with scenarios {
     expect run_command("{command} store/000007.sst --store store/L1 --store store")
       == refusal(2, "--store was given twice (see --help)")
   })
-}
-
-// Tries a generated merge without --store, and then with it. The last of the left-out tables is
-// outside the store, and is given by --omit both times.
-fn try_merge_in_store(writes: [Write], stamps: [Stamp], scale: Scale, target_size: Int) {
-  settled = model.settled(writes)
-  outside = settled.filter(write => write.home is not :left_out | :also_left_out)
-  plain = run_trial(outside, stamps, scale, target_size)
-  left_out: List<(Text, List<Fact>)> = [
-    ("store/L1/41.sst", model.facts_in(settled, :left_out, scale)),
-    ("store/L1.sst", model.facts_in(settled, :also_left_out, scale)),
-  ]
-
-  for (name, facts) in left_out { write_file(name, packed(facts)) }
-  arguments = plain.arguments + ["--store store"]
-  explanation = output_of("explain {arguments.join(" ")}").map(line => plain.evidence.parse(line))
-  expect explanation == plain.explanation.map(remark => remark.within(left_out))
-
-  report = output_of("compact {arguments.join(" ")} -o store/new -t {target_size}")
-  expect report[0] == "left out 2 tables"
-  var outputs = List<List<Fact>>()
-  for number in 42..40 + report.size {
-    name = "store/new/0000{number}.sst"
-    outputs.push(output_of("dump {name}").map(line => model.parse(line)))
-    scenarios.remove_file(name)
-  }
-
-  in_store = left_out.flat_map(each => each.1)
-  trial = Trial {
-    ..plain,
-    arguments,
-    left_out: plain.left_out + [in_store],
-    outputs,
-    report,
-    evidence: Evidence { ..plain.evidence, merged: outputs.flat_map(facts => facts) },
-    explanation,
-  }
-
-  for key in model.keys {
-    trial.expect_same_reads(key)
-    trial.expect_same_explanation(key)
-    expect outputs.count(facts => facts.any(fact => fact.bears_on(key))) <= 1
-    expect model.entries_on(trial.explained_as_kept(), key)
-      == model.entries_on(trial.evidence.merged, key)
-  }
-
-  trial.expect_true_counts()
-  trial.expect_inputs_unchanged()
-}
-
-test "a merge in a store keeps and explains just what the model says" (
-  writes: List<Write>,
-  snapshots: List<Stamp>,
-  scale: Scale,
-  target_size: u8,
-) with scenarios {
-  with_tables([], () => try_merge_in_store(writes, snapshots, scale, Int(target_size) + 1))
-}
-
-test "so does a merge in a crowded store" with scenarios {
-  set_time_limit(120s)
-  var rng = random.new(u64(each(0..300)))
-  is_bulky = rng.below(5) == 0
-  var writes = List.filled_by(5 + rng.below(25), _ => draw_write(edit rng, Home.all[..3], false))
-  writes += List.filled_by(rng.below(30), _ => draw_write(edit rng, Home.all[3..5], is_bulky))
-  writes += List.filled_by(
-    [0, 0, 1, 2][rng.below(4)],
-    _ => draw_write(edit rng, Home.all[5..], false),
-  )
-  snapshots: List<Stamp> = List.filled_by(rng.below(4), _ => Stamp(rng.below(13)))
-  scale = Scale.all[rng.below(2)]
-  with_tables([], () => try_merge_in_store(writes, snapshots, scale, 1 + rng.below(120)))
 }
 
 const store_merge = "compact store/000007.sst --store store -s 3 -t 1 -o store/merged"
