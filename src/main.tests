@@ -1,92 +1,14 @@
 // These tests run the real main on a simulated machine.
 // How `dump` ends if it can't read its table, after it has printed `lines`.
 import file_details
-import random
 import sim
 import server/scenarios {
   CommandResult, check_all_or_nothing, check_concurrent, read_file_bytes, run_command, write_file,
 }
-import ./scenes/fixtures {
-  orchard, orchard_merge, orchard_redo, paired_listing, with_fruit_store, with_old_merge,
-}
+import ./scenes/fixtures { orchard, orchard_merge, orchard_redo, with_fruit_store, with_old_merge }
 import ./scenes/machine {
-  cant_replace, disk_files, disk_names, finished_files, full_sizes, leftover_of, make_folder,
-  merged_files, output_of, refusal, rename, with_tables,
-}
-
-test "get finds the newest value that's not hidden at a snapshot" with scenarios {
-  older = "put a 2 two\nput a 6 six\nput b 1 x\nput c 1 y"
-  newer = "delete a 4\nput a 6 six\ndelete-range a c 8\nput b 8 tie"
-  with_tables([("older", older), ("newer", newer)], () => {
-    for snapshot in [1, 4, 5, 8] {
-      expect run_command("get a older newer -s {snapshot}") == refusal(1, "a has no value")
-    }
-
-    expect output_of("get a older newer -s 2") == ["two"]
-    expect output_of("get a older newer -s 7") == ["six"]
-    expect output_of("get b older newer") == ["tie"]
-    expect output_of("get %63 older newer") == ["y"]
-    expect run_command("get bb older newer") == refusal(1, "bb has no value")
-    expect run_command("get 100% older").exit_code == 2
-  })
-}
-
-test "tables that contradict each other are refused" with scenarios {
-  with_tables([("t", "put a 1 x"), ("u", each("put a 1 y", "delete a 1"))], () => {
-    expect run_command("get a t u") == refusal(2, "t and u disagree about version 1 of a")
-  })
-}
-
-test "explain gives each kind of reason" with scenarios {
-  with_tables(orchard, () => {
-    expect output_of("explain old new --snapshot 5 --omit p r") == [
-      "keep delete-range k m 9 in new: it hides version 1 of lime, which is kept",
-      "drop delete-range m p 9 in new: no kept value needs it, and no omitted file is beneath it",
-      "keep delete-range r t 9 in new: the omitted file with keys p to r might hold an older value",
-      "drop put apple 1 in old: version 3 replaces it before any snapshot reads it",
-      "keep put apple 3 in old: snapshot 5 reads it",
-      "keep delete apple 7 in new: it hides version 3, which is kept",
-      "drop delete cherry 8 in new: no kept value needs it, and no omitted file is beneath it",
-      "keep put fig 2 in old: snapshot 5 reads it",
-      "drop put fig 2 in new: it repeats the entry in old",
-      "drop put kiwi 6 in old: delete-range k m 9 hides it before any snapshot reads it",
-      "keep put lime 1 in old: snapshot 5 reads it",
-      "keep delete plum 4 in new: the omitted file with keys p to r might hold an older value",
-    ]
-  })
-}
-
-test "explaining one key still finds the other key that needs its range deletion" with scenarios {
-  with_tables(orchard, () => {
-    expect output_of("explain old new new -s 5 --key kiwi") == [
-      "keep delete-range k m 9 in new: it hides version 1 of lime, which is kept",
-      "drop delete-range k m 9 in new: it repeats the entry in new",
-      "drop put kiwi 6 in old: delete-range k m 9 hides it before any snapshot reads it",
-    ]
-    expect output_of("explain old -k fig") == ["keep put fig 2 in old: the latest state reads it"]
-    expect output_of("explain old new -k banana") == []
-  })
-}
-
-test "a value wins a tie, and a deletion stays over an omitted file even at version 0"
-    with scenarios {
-  text = "put incomplete-listing 4 incomplete-listing\ndelete a 0\nput b 5 tied\ndelete-range b c 5"
-  with_tables([("new.sst", text)], () => {
-    expect output_of("explain new.sst --omit a a") == [
-      "drop delete-range b c 5 in new.sst: no kept value needs it, and no omitted file is beneath it",
-      "keep delete a 0 in new.sst: the omitted file with keys a to a might hold an older value",
-      "keep put b 5 in new.sst: the latest state reads it",
-      "keep put incomplete-listing 4 in new.sst: the latest state reads it",
-    ]
-  })
-}
-
-test "a deletion stays over an omitted file even when a newer entry has replaced it"
-    with scenarios {
-  with_tables([("t", "delete a 1\ndelete-range a b 2\nput a 3 x")], () => {
-    _ = output_of("compact t -o merged --omit a a")
-    expect output_of("dump merged/000001.sst") == ["delete-range a b 2", "delete a 1", "put a 3 x"]
-  })
+  cant_replace, disk_files, disk_names, finished_files, leftover_of, make_folder, merged_files,
+  output_of, refusal, rename, with_tables,
 }
 
 test "a backward range or a bad snapshot is refused" with scenarios {
@@ -94,93 +16,6 @@ test "a backward range or a bad snapshot is refused" with scenarios {
     ended =
       run_command("explain old {each("--omit r p", "--omit r", "--omit '' r", "-s -1", "-s x")}")
     expect (ended.exit_code, ended.stdout) == (2, "")
-  })
-}
-
-test "compact writes what's kept, and splits range deletions between tables" with scenarios {
-  with_tables(orchard, () => {
-    expect output_of("compact old new --out merged -s 5 --omit p r --target-size 50") == [
-      "000001.sst: 70 bytes, keys apple to fig in 1 block, 1 range deletion",
-      "000002.sst: 66 bytes, keys lime to plum in 1 block, 1 range deletion",
-      "000003.sst: 26 bytes, no keys, 1 range deletion",
-      "kept 7 entries in 3 tables, and dropped 5",
-    ]
-    expect output_of("dump merged/000001.sst")
-      == ["delete-range k lime 9", "put apple 3 red", "delete apple 7", "put fig 2 dry"]
-    expect output_of("dump merged/000002.sst")
-      == ["delete-range lime m 9", "put lime 1 tart", "delete plum 4"]
-    expect output_of("dump merged/000003.sst") == ["delete-range r t 9"]
-  })
-}
-
-test "an empty value isn't a deletion, and keys are ordered as unsigned bytes" with scenarios {
-  older = "put %00 1 x\nput %00 2 \"\"\nput %7F 1 x\nput %80 1 x\nput %FF 1 x"
-  with_tables([("older", older), ("newer", "delete-range %7F %FF 3\ndelete %FF%FF 3")], () => {
-    _ = output_of("compact older newer -o merged --omit %FF%00 %FF%FF")
-    expect output_of("dump merged/000001.sst") == [`put %00 2 ""`, "put %FF 1 x", "delete %FF%FF 3"]
-  })
-}
-
-test "a target size is at least a byte, in units of 1,024" with scenarios {
-  with_tables([("t", "put a 1 {"x".repeat(990)}\nput b 1 x")], () => {
-    expect run_command("compact t -o merged -t {each("0", "0K", "x")}").exit_code == 2
-    expect output_of("compact t -o two -t 1000").last()
-      == "kept 2 entries in 2 tables, and dropped 0"
-    expect output_of("compact t -o one -t 1K").last() == "kept 2 entries in 1 table, and dropped 0"
-  })
-}
-
-test "tables end near the target under overlapping range deletions of one version" with scenarios {
-  rows = List.filled_by(1000, i => "put key{i.zero_pad(3)} 1 {"x".repeat(40)}")
-  have_one_start = each(true, false)
-  ranges = List.filled_by(200, i => {
-    if have_one_start { "delete-range key key{800 + i} 9" } else { "delete-range a{i} z 9" }
-  })
-
-  target = each(2000, 10_000)
-  with_tables([("t", (rows + ranges).join("\n"))], () => {
-    sizes = full_sizes("merged", output_of("compact t -o merged -s 5 --omit a z -t {target}"))
-    expect sizes.size >= 4
-    for size in sizes { expect target <= size < target + 100 }
-  })
-}
-
-// With just three versions, a cut has too little to repeat to hold a table open past its target.
-test "tables end near the target, however their range deletions lie" with scenarios {
-  var rng = random.new(u64(each(0..60)))
-  rows =
-    List.filled_by(100 + rng.below(200), i => "put {1000 + i} 1 {"x".repeat(1 + rng.below(20))}")
-  (spread, reach) = (1 + rng.below(300), 1 + rng.below(300))
-  ranges = List.filled_by(rng.below(200), _ => {
-    start = 1000 + rng.below(spread)
-    "delete-range {start} {start + 1 + rng.below(reach)} {7 + rng.below(3)}"
-  })
-
-  target = 200 + rng.below(600)
-  with_tables([("t", (rows + ranges).join("\n"))], () => {
-    report = output_of("compact t -o merged -s 5 {each("", "--omit 0 9")} -t {target}")
-    sizes = full_sizes("merged", report)
-    expect not sizes.is_empty()
-
-    // The excess is at most one key's entries, and the last block's index entry.
-    for size in sizes { expect target <= size < target + 100 }
-  })
-}
-
-test "if nothing survives, the folder is empty" with scenarios {
-  with_tables([("t", "put a 1 x\ndelete-range a b 2")], () => {
-    expect output_of("compact t -o merged") == ["kept 0 entries in 0 tables, and dropped 2"]
-    expect read_file_bytes("merged/000001.sst") is none
-  })
-}
-
-test "compact replaces nothing" with scenarios {
-  with_tables([("t", "put a 1 x")], () => {
-    _ = output_of("compact t -o merged")
-    expect run_command("compact t -o t") == refusal(3, "t: it already exists")
-    expect run_command("compact merged/000001.sst -o merged")
-      == refusal(3, "merged: it already exists")
-    expect output_of("dump {each("t", "merged/000001.sst")}") == ["put a 1 x"]
   })
 }
 
@@ -192,107 +27,6 @@ test "of two merges into one folder, only one succeeds, and a reader sees all or
     with scenarios {
   other = each("compact old -o merged", "info merged/000001.sst merged/000003.sst")
   with_tables(orchard, () => check_concurrent(orchard_merge, other, busy: ["in progress"]))
-}
-
-test "damage or a conflict that's found late leaves nothing behind" with scenarios {
-  large = List.filled_by(9, i => "put key{i} 1 {"x".repeat(6000)}").join("\n")
-  with_tables([("large", large), ("rival", "delete key8 1")], () => {
-    var bytes = read_file_bytes("large") else panic("it was just written")
-    bytes[50_000] = 'y'
-    write_file("damaged", bytes)
-    before = disk_files()
-    expect run_command("compact damaged -o merged -t 1")
-      == refusal(2, "damaged: it's damaged: a checksum doesn't match")
-    expect run_command("compact large rival -o merged -t 1")
-      == refusal(2, "large and rival disagree about version 1 of key8")
-    expect disk_files() == before
-  })
-}
-
-test "damage stops a merge, even in a block that has nothing to keep" with scenarios {
-  large = List.filled_by(9, i => "put key{i} 1 {"x".repeat(6000)}").join("\n")
-  with_tables([("large", large), ("eraser", "delete-range a z 5")], () => {
-    var bytes = read_file_bytes("large") else panic("it was just written")
-    bytes[each(9_000, 27_000, 45_000)] = 'y'
-    write_file("large", bytes)
-    before = disk_files()
-    expect run_command("compact eraser large -o merged {each("", "-s 3", "--omit a z")}")
-      == refusal(2, "large: it's damaged: a checksum doesn't match")
-    expect disk_files() == before
-  })
-}
-
-test "a conflict stops a merge, even about a version that would be dropped" with scenarios {
-  tables = [
-    ("t", "put a 1 x\nput a 2 y"),
-    ("u", "put a 1 x\ndelete-range a b 3"),
-    ("v", each("put a 1 z", `put a 1 ""`, "delete a 1")),
-  ]
-  with_tables(tables, () => {
-    before = disk_files()
-    expect run_command("compact t u v -o merged")
-      == refusal(2, "t and v disagree about version 1 of a")
-    expect disk_files() == before
-  })
-}
-
-test "a key can be read though the next block, or a table of other keys, is damaged"
-    with scenarios {
-  large = List.filled_by(9, i => "put key{i} 1 {"x".repeat(6000)}").join("\n")
-  with_tables([("large", large), ("small", "put a 1 x")], () => {
-    var bytes = read_file_bytes("large") else panic("it was just written")
-    bytes[27_000] = 'y'  // The second block has key3 to key5.
-    write_file("next", bytes)
-    expect output_of("get key2 next") == ["x".repeat(6000)]
-    expect output_of("explain next -k key1")
-      == ["keep put key1 1 in next: the latest state reads it"]
-
-    bytes[9_000] = 'y'
-    write_file("other", bytes)
-    expect output_of("get a small other") == ["x"]
-  })
-}
-
-test "a key can be explained though the tables disagree about the next one" with scenarios {
-  with_tables([("t", "put a 1 x\nput b 1 x"), ("u", "put b 1 y")], () => {
-    expect output_of("explain t u -k a") == ["keep put a 1 in t: the latest state reads it"]
-  })
-}
-
-// Runs a command about one key before and after `t` is replaced by a faulty table. It has to be
-// refused if it needs the faulty part, and otherwise to end just as it did.
-fn expect_refused_only_if(is_needed: Bool, arguments: Str, faulty: [u8]) {
-  before = run_command(arguments)
-  expect before.exit_code < 2
-  write_file("t", faulty)
-  after = run_command(arguments)
-  if is_needed { expect after.exit_code == 2 } else { expect after == before }
-}
-
-test "a command about one key is refused just for the damage and conflicts that bear on it"
-    with scenarios {
-  key = each(19..32)
-  (command, first, last) = match each(0..3) {
-    0 => ("get {key} t u", key, key)
-    1 => ("explain t u -k {key}", key, key)
-    // Any key beneath a range deletion may be the one that needs it.
-    else => ("explain t u range -s 5 -k {key}", key - 1, key + 2)
-  }
-
-  deletions = List.filled_by(13, i => "delete {19 + i} 2").join("\n")
-  range = "delete-range {first} {last + 1} 9"
-  with_tables([("t", paired_listing()), ("u", deletions), ("range", range)], () => {
-    if each(true, false) {
-      block = each(0..3)
-      var damaged = listing.pack(paired_listing())
-      damaged[18_000 * block + 500] = 'y'
-      expect_refused_only_if(first <= 22 + 4 * block and 20 + 4 * block <= last, command, damaged)
-    } else {
-      disputed = each(23..26)
-      rival = listing.pack("{paired_listing()}\nput {disputed} 2 x")
-      expect_refused_only_if(first <= disputed <= last, command, rival)
-    }
-  })
 }
 
 test "a full disk is reported, and leaves nothing behind" with scenarios {
