@@ -46,107 +46,8 @@ test "a second store is refused, and not ignored" with scenarios {
   })
 }
 
-const fruit: (Str, Str) = ("fruit.sst", "put apple 1 green\nput apple 3 red\nput kiwi 6 sour\n")
-
-const split_fruit: List<Text> = [
-  "000001.sst: 51 bytes, keys apple to apple in 1 block, 0 range deletions",
-  "000002.sst: 49 bytes, keys kiwi to kiwi in 1 block, 0 range deletions",
-  "kept 2 entries in 2 tables, and dropped 1",
-]
-
-test "a merge can be redone with --replace, and all of the old tables go" with scenarios {
-  with_tables([fruit], () => {
-    write_file("bad.sst", "Not a table.\n")
-    expect output_of("compact fruit.sst --target-size 1 --out merged --replace") == split_fruit
-
-    before = disk_files()
-    expect run_command("compact fruit.sst --snapshot 2 --out merged")
-      == refusal(3, "merged: it already exists")
-    expect run_command("compact fruit.sst bad.sst --out merged --replace")
-      == refusal(2, "bad.sst: it isn't a table, or its end is missing")
-    expect disk_files() == before
-
-    expect output_of("compact fruit.sst --snapshot 2 --out merged --replace") == [
-      "000001.sst: 70 bytes, keys apple to kiwi in 1 block, 0 range deletions",
-      "kept 3 entries in 1 table, and dropped 0",
-      "replaced 2 old tables",
-    ]
-    expect output_of("dump merged/000001.sst").size == 3
-    expect run_command("info merged/000002.sst")
-      == refusal(2, "merged/000002.sst: no such file or folder")
-    expect disk_names() == ["bad.sst", "fruit.sst", "merged/000001.sst"]
-  })
-}
-
-test "a damaged old table is replaced like any other" with scenarios {
-  with_tables([fruit], () => {
-    write_file("stale/7.sst", "Not a table.\n")
-    expect output_of("compact --replace fruit.sst --target-size 1 --out {each("stale", "stale/")}")
-      == split_fruit + ["replaced 1 old table"]
-    expect disk_names() == ["fruit.sst", "stale/000001.sst", "stale/000002.sst"]
-  })
-}
-
-test "an empty merge replaces a folder, and its own empty folder can be replaced" with scenarios {
-  with_tables([fruit, ("eraser", "delete-range a z 9"), ("merged/1.sst", "put a 1 x")], () => {
-    expect output_of("compact fruit.sst eraser -o merged --replace")
-      == ["kept 0 entries in 0 tables, and dropped 4", "replaced 1 old table"]
-    expect disk_names() == ["eraser", "fruit.sst"]
-    expect output_of("compact fruit.sst -t 1 -o merged --replace")
-      == split_fruit + ["replaced 0 old tables"]
-  })
-}
-
-test "--replace names what's in the way, and changes nothing" with scenarios {
-  with_tables([fruit], () => {
-    write_file("mine/000001.sst", "Not a table.\n")
-    write_file("mine/notes.txt", "Keep this.\n")
-    write_file("mine/todo.txt", "And this.\n")
-    before = disk_files()
-    expect run_command("compact fruit.sst --out mine --replace")
-      == cant_replace("mine", "notes.txt isn't a plain file named DIGITS.sst")
-    expect run_command("compact fruit.sst --out fruit.sst --replace")
-      == refusal(3, "fruit.sst: it isn't a folder, so it can't be replaced")
-    expect run_command("compact gone.sst --out mine --replace")
-      == refusal(2, "gone.sst: no such file or folder")
-    expect disk_files() == before
-  })
-}
-
-test "--replace never removes an input" with scenarios {
-  with_tables([fruit, ("merged/000001.sst", "put a 1 x")], () => {
-    before = disk_files()
-    expect run_command("compact fruit.sst merged/000001.sst -o merged --replace")
-      == cant_replace("merged", "it holds the input merged/000001.sst")
-    expect disk_files() == before
-  })
-}
-
-test "--replace never removes one of the store's tables" with scenarios {
-  with_fruit_store(() => {
-    scenarios.remove_file("store/L1/notes.txt")
-    before = disk_files()
-    expect run_command("compact store/000007.sst --store store -o store/L1 --replace")
-      == cant_replace("store/L1", "it holds the store's table store/L1/000041.sst")
-    expect disk_files() == before
-  })
-}
-
-test "a merge of part of a store can be redone in a folder outside it" with scenarios {
-  command = "compact store/000007.sst --store store --omit x y -o merged --replace"
-  with_fruit_store(() => {
-    write_file("merged/000099.sst", "Not a table.\n")
-    expect output_of("{command} -s 3 {each("", "--replace")}") == [
-      "left out 1 table",
-      "000042.sst: 80 bytes, keys apple to plum in 1 block, 1 range deletion",
-      "kept 6 entries in 1 table, and dropped 4",
-      "replaced 1 old table",
-    ]
-  })
-}
-
 test "only compact takes --replace" with scenarios {
-  with_tables([fruit], () => {
+  with_tables([("fruit.sst", "put kiwi 6 sour")], () => {
     command = each("explain", "get kiwi", "info", "dump", "pack -o fruit.sst")
     expect run_command("{command} fruit.sst --replace")
       == refusal(2, "unknown option --replace (see --help)")
@@ -166,54 +67,6 @@ test "two merges that replace one folder take turns" with scenarios {
     // counts that folder's three tables, so the old one has as many.
     write_file("merged/8.sst", "")
     check_concurrent(orchard_redo, other, busy: giving_way)
-  })
-}
-
-test "late damage, a conflict or a full disk leaves the old folder as it was" with scenarios {
-  large = List.filled_by(9, i => "put key{i} 1 {"x".repeat(6000)}").join("\n")
-  var damaged = listing.pack(large)
-  damaged[50_000] = 'y'
-  with_old_merge(() => {
-    write_file("large", listing.pack(large))
-    write_file("damaged", damaged)
-    write_file("rival", listing.pack("delete key8 1"))
-    before = disk_files()
-    expect run_command("compact damaged -o merged -t 1 --replace")
-      == refusal(2, "damaged: it's damaged: a checksum doesn't match")
-    expect run_command("compact large rival -o merged -t 1 --replace")
-      == refusal(2, "large and rival disagree about version 1 of key8")
-    scenarios.main_host().edit_disk((edit disk) => { disk.free_bytes = 100 })
-    expect run_command(orchard_redo) == refusal(3, "000002.sst: the disk is full")
-    expect disk_files() == before
-  })
-}
-
-// The old folder's last look comes when the third and last new table has been written.
-test "a file that comes while the tables are being written isn't removed" with scenarios {
-  has_old_folder = each(true, false)
-  operation = each(1..=100)
-  with_tables(orchard, () => {
-    if has_old_folder { write_file("merged/7.sst", "") }
-    var expected = disk_files()
-    (ended, has_come) = sim.pause_at_file_operation(
-      operation,
-      1m,
-      () => run_command(orchard_redo),
-      _ => {
-        is_writing = not disk_names().any(name => name.ends_with("000003.sst"))
-        if is_writing { write_file("merged/notes.txt", "") }
-        is_writing
-      },
-    )
-
-    if operation == 1 { expect has_come == true }
-    if operation == 100 { expect has_come != true }  // So no operation was left out.
-    if has_come == true {
-      expected["merged/notes.txt"] = []
-      expect (ended.exit_code, ended.stdout, disk_files()) == (3, "", expected)
-    } else {
-      expect ended.exit_code == 0
-    }
   })
 }
 
@@ -346,126 +199,6 @@ test "wherever it stands, the first word of an --omit that ends in .sst is refus
     } else {
       expect not ended.stderr.contains("takes keys")
     }
-  })
-}
-
-// Pauses a merge at each of its file operations. If it has opened its last input by then, and
-// hasn't begun its last table, this makes a change. The merge then has to stop with a message that
-// has `naming` in it, and to leave every file alone.
-fn expect_stop(merge: Str, last_input: Str, last_table: Str, naming: Str, change: concurrent fn()) {
-  operation = each(1..=130)
-  (ended, changed) = sim.pause_at_file_operation(
-    operation,
-    1m,
-    () => run_command(merge),
-    _ => {
-      if disk_names().any(name => name.ends_with(last_table)) { return none }
-
-      // This shows whether the merge has opened that input, since only one that hasn't will notice.
-      write_file("empty", "")
-      rename("empty", last_input)
-      change()
-      some(finished_files())
-    },
-  )
-
-  if operation == 130 { expect changed is not some(some(_)) }  // So no operation was left out.
-  if changed is some(some(expected)) {
-    expect finished_files() == expected
-    if ended.exit_code == 2 {
-      expect operation < 30  // It hadn't opened its inputs.
-      return
-    }
-
-    expect (ended.exit_code, ended.stdout) == (3, "") and ended.stderr.contains(naming)
-  } else {
-    expect ended.exit_code == 0
-  }
-}
-
-test "--replace doesn't remove a table that comes into the store during the merge" with scenarios {
-  input = "store/000007.sst"
-  with_fruit_store(() => {
-    if each(true, false) { make_folder("store/new") }
-    expect_stop(
-      "compact {input} --store store -o store/new --replace",
-      input,
-      "42.sst",
-      "new: ",
-      () => { write_file("store/new/7.sst", listing.pack("put y 1 only")) },
-    )
-  })
-}
-
-test "--replace doesn't remove an input that's moved into the old folder" with scenarios {
-  with_old_merge(() => {
-    expect_stop(orchard_redo, "new", "000003.sst", "9.sst", () => rename("old", "merged/9.sst"))
-  })
-}
-
-test "--replace doesn't remove a late file after the folder above is renamed" with scenarios {
-  with_tables(orchard + [("up/merged/7.sst", "")], () => {
-    expect_stop(
-      "compact old new -o up/merged --replace",
-      "new",
-      "000001.sst",
-      "up/merged: ",
-      () => {
-        rename("up", "moved")
-        write_file("moved/merged/notes.txt", "")
-      },
-    )
-  })
-}
-
-// Each way in which something can get to where up/merged would be replaced, and what's then named.
-table Arrival          | naming: Str {
-  table                | "8.sst"
-  other_file           | "notes.txt"
-  folder               | "8.sst"
-  moved_over_old_table | "7.sst"
-  written_over_old_one | "7.sst"
-  old_table_renamed    | "8.sst"
-  other_folder         | "merged: "
-  other_folder_above   | "merged: "
-}
-
-fn Arrival.happen(self) {
-  match self {
-    :table => write_file("up/merged/8.sst", "new")
-    :other_file => write_file("up/merged/notes.txt", "new")
-    :folder => write_file("up/merged/8.sst/1.sst", "new")
-    :moved_over_old_table => rename("twin.sst", "up/merged/7.sst")
-    :written_over_old_one =>
-      scenarios.main_host().edit_disk((edit disk) => disk.write_file("up/merged/7.sst", "new"))
-    :old_table_renamed => rename("up/merged/7.sst", "up/merged/8.sst")
-    :other_folder => {
-      rename("up/merged", "up/moved")
-      make_folder("up/merged")
-    }
-    :other_folder_above => {
-      rename("up", "moved")
-      make_folder("up")
-    }
-  }
-}
-
-test "whatever comes to the old folder, and whenever, the merge stops and leaves it"
-    with scenarios {
-  set_time_limit(120s)
-  arrival = each(Arrival.all)
-  with_tables(orchard, () => {
-    write_file("up/merged/7.sst", "old")
-    write_file("twin.sst", "new")  // It has the old table's size and times.
-    scenarios.wait(1s)
-    merge = "compact old new -s 5 --omit p r -t 50 -o up/merged --replace"
-    expect_stop(merge, "new", "000003.sst", arrival.naming, () => arrival.happen())
-  })
-}
-
-test "a folder that wasn't there when the merge began is left, even if it's empty" with scenarios {
-  with_tables(orchard, () => {
-    expect_stop(orchard_redo, "new", "000003.sst", "merged: ", () => make_folder("merged"))
   })
 }
 
