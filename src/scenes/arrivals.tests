@@ -1,35 +1,28 @@
 // Something comes to the old folder during a merge with --replace, which mustn't remove it.
-// The old folder's last look comes when the third and last new table has been written.
-import sim
-import server/scenarios { run_command, write_file }
+import server/scenarios { write_file }
 import /src/listing
 import ./fixtures { orchard, orchard_redo, with_fruit_store, with_old_merge }
 import ./machine { disk_files, disk_names, finished_files, make_folder, rename, with_tables }
+import ./sweep { interrupt_anywhere }
 
+// The old folder's last look comes when the third and last new table has been written.
 test "a file that comes while the tables are being written isn't removed" with scenarios {
   has_old_folder = each(true, false)
-  operation = each(1..=100)
   with_tables(orchard, () => {
     if has_old_folder { write_file("merged/7.sst", "") }
     var expected = disk_files()
-    (ended, has_come) = sim.pause_at_file_operation(
-      operation,
-      1m,
-      () => run_command(orchard_redo),
-      _ => {
-        is_writing = not disk_names().any(name => name.ends_with("000003.sst"))
-        if is_writing { write_file("merged/notes.txt", "") }
-        is_writing
-      },
-    )
+    run = interrupt_anywhere(orchard_redo, _ => {
+      is_writing = not disk_names().any(name => name.ends_with("000003.sst"))
+      if is_writing { write_file("merged/notes.txt", "") }
+      is_writing
+    })
 
-    if operation == 1 { expect has_come == true }
-    if operation == 100 { expect has_come != true }  // So no operation was left out.
-    if has_come == true {
+    if run.operation == 1 { expect run.outcome == true }
+    if run.outcome == true {
       expected["merged/notes.txt"] = []
-      expect (ended.exit_code, ended.stdout, disk_files()) == (3, "", expected)
+      expect (run.ended.exit_code, run.ended.stdout, disk_files()) == (3, "", expected)
     } else {
-      expect ended.exit_code == 0
+      expect run.ended.exit_code == 0
     }
   })
 }
@@ -38,33 +31,26 @@ test "a file that comes while the tables are being written isn't removed" with s
 // hasn't begun its last table, this makes a change. The merge then has to stop with a message that
 // has `naming` in it, and to leave every file alone.
 fn expect_stop(merge: Str, last_input: Str, last_table: Str, naming: Str, change: concurrent fn()) {
-  operation = each(1..=130)
-  (ended, changed) = sim.pause_at_file_operation(
-    operation,
-    1m,
-    () => run_command(merge),
-    _ => {
-      if disk_names().any(name => name.ends_with(last_table)) { return none }
+  run = interrupt_anywhere(merge, _ => {
+    if disk_names().any(name => name.ends_with(last_table)) { return none }
 
-      // This shows whether the merge has opened that input, since only one that hasn't will notice.
-      write_file("empty", "")
-      rename("empty", last_input)
-      change()
-      some(finished_files())
-    },
-  )
+    // This shows whether the merge has opened that input, since only one that hasn't will notice.
+    write_file("empty", "")
+    rename("empty", last_input)
+    change()
+    some(finished_files())
+  })
 
-  if operation == 130 { expect changed is not some(some(_)) }  // So no operation was left out.
-  if changed is some(some(expected)) {
+  if run.outcome is some(some(expected)) {
     expect finished_files() == expected
-    if ended.exit_code == 2 {
-      expect operation < 30  // It hadn't opened its inputs.
+    if run.ended.exit_code == 2 {
+      expect run.operation < 30  // It hadn't opened its inputs.
       return
     }
 
-    expect (ended.exit_code, ended.stdout) == (3, "") and ended.stderr.contains(naming)
+    expect (run.ended.exit_code, run.ended.stdout) == (3, "") and run.ended.stderr.contains(naming)
   } else {
-    expect ended.exit_code == 0
+    expect run.ended.exit_code == 0
   }
 }
 

@@ -8,6 +8,7 @@ import ./fixtures { orchard, orchard_merge, orchard_redo, with_old_merge }
 import ./machine {
   disk_files, finished_files, merged_files, output_of, refusal, rename, with_tables,
 }
+import ./sweep { interrupt_anywhere }
 
 test "whatever fails, the folder is whole or missing" with scenarios {
   with_tables(orchard, () => check_all_or_nothing(orchard_merge))
@@ -46,13 +47,10 @@ test "whichever call of the disk fails, a merge that stops leaves the old folder
 
 test "on a disk that can't swap folders, a kill leaves no mix, and the old folder isn't lost"
     with scenarios {
-  operation = each(1..=200)
   with_old_merge(() => {
     scenarios.main_host().edit_disk((edit disk) => { disk.supports_swaps = false })
     old_files = merged_files()
-    (_, killed) =
-      sim.pause_at_file_operation(operation, 1m, () => run_command(orchard_redo), sim.kill)
-    if operation == 200 { expect killed is none }  // So no operation was left out.
+    _ = interrupt_anywhere(orchard_redo, sim.kill)
 
     // Between its two renames the name is missing, until the next merge puts the old folder back.
     if merged_files().is_empty() {
@@ -93,23 +91,17 @@ test "if only the last sync fails, the message says that the output is in place"
 
 test "if the disk fails for good just after the swap, the message says that it can't tell"
     with scenarios {
-  operation = each(1..=200)
   with_old_merge(() => {
     old_files = merged_files()
-    (ended, has_swapped) = sim.pause_at_file_operation(
-      operation,
-      1m,
-      () => run_command(orchard_redo),
-      _ => {
-        if merged_files() == old_files { return false }
-        scenarios.main_host().edit_disk((edit disk) => { disk.failing_calls = List.filled(500, 0) })
-        true
-      },
-    )
+    run = interrupt_anywhere(orchard_redo, _ => {
+      if merged_files() == old_files { return false }
+      scenarios.main_host().edit_disk((edit disk) => { disk.failing_calls = List.filled(500, 0) })
+      true
+    })
 
-    if has_swapped == true and ended.exit_code != 0 {
-      expect ended.stderr.contains(cant_tell)
-        or ended.stderr.contains("The old folder was replaced")
+    if run.outcome == true and run.ended.exit_code != 0 {
+      expect run.ended.stderr.contains(cant_tell)
+        or run.ended.stderr.contains("The old folder was replaced")
     }
   })
 }
@@ -162,23 +154,18 @@ test "two merges that replace one folder take turns" with scenarios {
 }
 
 test "a merge that loses to another doesn't say that it replaced the old folder" with scenarios {
-  operation = each(1..=200)
   with_old_merge(() => {
     old_files = merged_files()
-    (ended, _) = sim.pause_at_file_operation(
-      operation,
-      1m,
-      () => run_command(orchard_redo),
-      _ => {
-        if merged_files() != old_files { return }
-        rename("merged", "gone")
-        write_file("merged/1.sst", "the winner's")
-        scenarios.main_host().edit_disk((edit disk) => { disk.failing_syncs = 1 })
-      },
-    )
+    run = interrupt_anywhere(orchard_redo, _ => {
+      if merged_files() != old_files { return }
+      rename("merged", "gone")
+      write_file("merged/1.sst", "the winner's")
+      scenarios.main_host().edit_disk((edit disk) => { disk.failing_syncs = 1 })
+    })
 
     if read_file_bytes("merged/1.sst") is not none {
-      expect not ended.stderr.contains("was replaced") and not ended.stderr.contains("in place")
+      expect not run.ended.stderr.contains("was replaced")
+        and not run.ended.stderr.contains("in place")
     }
   })
 }

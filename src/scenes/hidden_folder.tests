@@ -1,16 +1,16 @@
 // A merge keeps track of its own folder, whatever another program does while that's hidden.
-// The path of a new table that's still in the merge's hidden folder.
 import file_details
-import sim
 import system
-import server/scenarios { read_file_bytes, run_command, write_file }
+import server/scenarios { read_file_bytes, write_file }
 import /src/store
 import ./fixtures { orchard, orchard_merge, orchard_redo }
 import ./machine {
   disk_files, disk_names, leftover_of, make_folder, merged_files, output_of, refusal, rename,
   with_tables,
 }
+import ./sweep { interrupt_anywhere }
 
+// The path of a new table that's still in the merge's hidden folder.
 fn hidden(table: Str) -> Text? {
   try disk_names().first_where(path => store.is_leftover(path) and path.ends_with("/{table}"))
 }
@@ -32,45 +32,33 @@ test "a merge finds its hidden folder, whatever its name and whatever a killed m
 }
 
 test "a plain merge follows the folder above it, if that's renamed" with scenarios {
-  operation = each(1..=100)
   with_tables(orchard + [("up/other", "")], () => {
     merge = "compact old new -s 5 --omit p r -t 50 -o up/merged"
-    (ended, _) = sim.pause_at_file_operation(
-      operation,
-      1m,
-      () => run_command(merge),
-      _ => {
-        if hidden("000001.sst") is not none { rename("up", "moved") }
-      },
-    )
+    run = interrupt_anywhere(merge, _ => {
+      if hidden("000001.sst") is not none { rename("up", "moved") }
+    })
 
-    expect ended.exit_code == 0
+    expect run.ended.exit_code == 0
   })
 }
 
 test "a merge stops if a finished table is removed from its hidden folder" with scenarios {
-  operation = each(1..=100)
   with_tables(orchard, () => {
     before = disk_files()
-    (ended, removed) = sim.pause_at_file_operation(
-      operation,
-      1m,
-      () => run_command(orchard_merge),
-      _ => {
-        is_partway = hidden("000002.sst") is not none and hidden("000003.sst") is none
-        if is_partway {
-          scenarios.remove_file(hidden("000001.sst") else panic("it came first"))
-        }
+    run = interrupt_anywhere(orchard_merge, _ => {
+      is_partway = hidden("000002.sst") is not none and hidden("000003.sst") is none
+      if is_partway {
+        scenarios.remove_file(hidden("000001.sst") else panic("it came first"))
+      }
 
-        is_partway
-      },
-    )
+      is_partway
+    })
 
-    if removed == true {
-      expect ended == refusal(3, "merged: the new table 000001.sst has gone missing")
+    if run.outcome == true {
+      expect run.ended == refusal(3, "merged: the new table 000001.sst has gone missing")
       expect disk_files() == before
     } else {
-      expect ended.exit_code == 0
+      expect run.ended.exit_code == 0
     }
   })
 }
@@ -101,51 +89,37 @@ test "however and whenever a table is lost, the merge names it, and says if its 
     (Loss.removed, "000003.sst"),
   )
   replaces = each(true, false)
-  operation = each(1..=200)
   with_tables(orchard, () => {
     if replaces { write_file("merged/7.sst", "") }
     old_files = merged_files()
     merge = if replaces { orchard_redo } else { orchard_merge }
-    (ended, lost) = sim.pause_at_file_operation(
-      operation,
-      1m,
-      () => run_command(merge),
-      _ => {
-        is_writing = hidden("000003.sst") is none
-        (loss.befall(table), is_writing)
-      },
-    )
+    run = interrupt_anywhere(merge, _ => {
+      is_writing = hidden("000003.sst") is none
+      (loss.befall(table), is_writing)
+    })
 
-    if operation == 200 { expect lost is none }  // So no operation was left out.
-    if lost is some((true, is_writing)) {
-      expect (ended.exit_code, ended.stdout) == (3, "") and ended.stderr.contains(table)
+    if run.outcome is some((true, is_writing)) {
+      expect (run.ended.exit_code, run.ended.stdout) == (3, "") and run.ended.stderr.contains(table)
       has_appeared = merged_files() != old_files
-      expect ended.stderr.contains("incomplete and mustn't be used") == has_appeared
+      expect run.ended.stderr.contains("incomplete and mustn't be used") == has_appeared
       expect not (is_writing and has_appeared)
     } else {
-      expect (ended.exit_code, merged_files().size) == (0, 3)
+      expect (run.ended.exit_code, merged_files().size) == (0, 3)
     }
   })
 }
 
 test "a merge fails if its whole hidden folder is exchanged for an empty one" with scenarios {
-  operation = each(1..=130)
   with_tables(orchard, () => {
-    (ended, is_exchanged) = sim.pause_at_file_operation(
-      operation,
-      1m,
-      () => run_command(orchard_merge),
-      _ => {
-        path = hidden("000001.sst") else return false
-        folder = path.cut_last('/').0
-        rename(folder, "elsewhere")
-        make_folder(folder)
-        true
-      },
-    )
+    run = interrupt_anywhere(orchard_merge, _ => {
+      path = hidden("000001.sst") else return false
+      folder = path.cut_last('/').0
+      rename(folder, "elsewhere")
+      make_folder(folder)
+      true
+    })
 
-    if operation == 130 { expect is_exchanged is none }  // So no operation was left out.
-    expect ended.exit_code == if is_exchanged == true { 3 } else { 0 }
-    expect not ended.stderr.contains("is in place")
+    expect run.ended.exit_code == if run.outcome == true { 3 } else { 0 }
+    expect not run.ended.stderr.contains("is in place")
   })
 }

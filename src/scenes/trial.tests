@@ -1,5 +1,4 @@
 // Runs a generated merge, and checks what the program made of it against the model.
-// A generated merge, and what the program made of it.
 import random
 import server/scenarios { read_file_bytes, write_file }
 import /src/arguments
@@ -8,6 +7,7 @@ import /src/model { Fact, Home, Scale, Stamp, Write }
 import /src/reasons { Evidence, Remark }
 import ./machine { full_sizes, output_of }
 
+// A generated merge, and what the program made of it.
 pub data Trial {
   arguments: List<Text>,  // The files and options that compact and explain were both given.
   target_size: Int,
