@@ -2,7 +2,9 @@
 import server/scenarios { write_file }
 import /src/listing
 import ./fixtures { orchard, orchard_redo, with_fruit_store, with_old_merge }
-import ./machine { disk_files, disk_names, finished_files, make_folder, rename, with_tables }
+import ./machine {
+  disk_files, disk_names, finished_files, is_nameless, make_folder, rename, with_tables,
+}
 import ./sweep { interrupt_anywhere }
 
 // The old folder's last look comes when the third and last new table has been written.
@@ -27,65 +29,73 @@ test "a file that comes while the tables are being written isn't removed" with s
   })
 }
 
-// Pauses a merge at each of its file operations. If it has opened its last input by then, and
-// hasn't begun its last table, this makes a change. The merge then has to stop with a message that
-// has `naming` in it, and to leave every file alone.
-fn expect_stop(merge: Str, last_input: Str, last_table: Str, naming: Str, change: concurrent fn()) {
-  run = interrupt_anywhere(merge, _ => {
-    if disk_names().any(name => name.ends_with(last_table)) { return none }
+// A merge with --replace, and the stretch of it in which a change has to stop it: from when it has
+// opened its last input, until it begins its last table.
+data Redo { command: Text, last_input: Text, last_table: Text }
 
-    // This shows whether the merge has opened that input, since only one that hasn't will notice.
-    write_file("empty", "")
-    rename("empty", last_input)
+const redo_of_orchard = Redo { command: orchard_redo, last_input: "new", last_table: "000003.sst" }
+
+// Puts an empty file in an input's place. Returns whether the merge already had the real one open,
+// and so can go on. Otherwise it's about to refuse the empty one.
+fn swap_for_empty_file(input: Str) -> Bool {
+  write_file("empty", "")
+  rename("empty", input)
+  disk_names().any(is_nameless)
+}
+
+// Makes a change at each step of a merge, up to its last table. The merge has to leave every file
+// alone, and to stop with a message that has `naming` in it. A change that comes before it has
+// opened its inputs may count as there from the start, so the last input is swapped for an empty
+// file too, which stops just such a merge.
+fn Redo.expect_stop(self, naming: Str, change: concurrent fn()) {
+  run = interrupt_anywhere(@command, _ => {
+    if disk_names().any(name => name.ends_with(@last_table)) { return none }
+    had_opened_inputs = swap_for_empty_file(@last_input)
     change()
-    some(finished_files())
+    some((had_opened_inputs, finished_files()))
   })
 
-  if run.outcome is some(some(expected)) {
-    expect finished_files() == expected
-    if run.ended.exit_code == 2 {
-      expect run.operation < 30  // It hadn't opened its inputs.
-      return
+  if run.outcome is some(some((had_opened_inputs, expected))) {
+    expect (run.ended.stdout, finished_files()) == ("", expected)
+    if had_opened_inputs {
+      expect run.ended.exit_code == 3 and run.ended.stderr.contains(naming)
+    } else {
+      expect run.ended.exit_code == 2
     }
-
-    expect (run.ended.exit_code, run.ended.stdout) == (3, "") and run.ended.stderr.contains(naming)
   } else {
     expect run.ended.exit_code == 0
   }
 }
 
 test "--replace doesn't remove a table that comes into the store during the merge" with scenarios {
-  input = "store/000007.sst"
+  redo = Redo {
+    command: "compact store/000007.sst --store store -o store/new --replace",
+    last_input: "store/000007.sst",
+    last_table: "42.sst",
+  }
+
   with_fruit_store(() => {
     if each(true, false) { make_folder("store/new") }
-    expect_stop(
-      "compact {input} --store store -o store/new --replace",
-      input,
-      "42.sst",
-      "new: ",
-      () => { write_file("store/new/7.sst", listing.pack("put y 1 only")) },
-    )
+    redo.expect_stop("new: ", () => write_file("store/new/7.sst", listing.pack("put y 1 only")))
   })
 }
 
 test "--replace doesn't remove an input that's moved into the old folder" with scenarios {
-  with_old_merge(() => {
-    expect_stop(orchard_redo, "new", "000003.sst", "9.sst", () => rename("old", "merged/9.sst"))
-  })
+  with_old_merge(() => redo_of_orchard.expect_stop("9.sst", () => rename("old", "merged/9.sst")))
 }
 
 test "--replace doesn't remove a late file after the folder above is renamed" with scenarios {
+  redo = Redo {
+    command: "compact old new -o up/merged --replace",
+    last_input: "new",
+    last_table: "000001.sst",
+  }
+
   with_tables(orchard + [("up/merged/7.sst", "")], () => {
-    expect_stop(
-      "compact old new -o up/merged --replace",
-      "new",
-      "000001.sst",
-      "up/merged: ",
-      () => {
-        rename("up", "moved")
-        write_file("moved/merged/notes.txt", "")
-      },
-    )
+    redo.expect_stop("up/merged: ", () => {
+      rename("up", "moved")
+      write_file("moved/merged/notes.txt", "")
+    })
   })
 }
 
@@ -129,13 +139,11 @@ test "whatever comes to the old folder, and whenever, the merge stops and leaves
     write_file("up/merged/7.sst", "old")
     write_file("twin.sst", "new")  // It has the old table's size and times.
     scenarios.wait(1s)
-    merge = "compact old new -s 5 --omit p r -t 50 -o up/merged --replace"
-    expect_stop(merge, "new", "000003.sst", arrival.naming, () => arrival.happen())
+    command = "compact old new -s 5 --omit p r -t 50 -o up/merged --replace"
+    Redo { ..redo_of_orchard, command }.expect_stop(arrival.naming, () => arrival.happen())
   })
 }
 
 test "a folder that wasn't there when the merge began is left, even if it's empty" with scenarios {
-  with_tables(orchard, () => {
-    expect_stop(orchard_redo, "new", "000003.sst", "merged: ", () => make_folder("merged"))
-  })
+  with_tables(orchard, () => redo_of_orchard.expect_stop("merged: ", () => make_folder("merged")))
 }

@@ -42,10 +42,13 @@ pub fn disk_files() -> Map<Text, List<u8>> {
 
 pub fn disk_names() -> List<Text> { disk_files().keys().sorted() }
 
-// Leaves out unfinished files, and those that are open but have no name left.
+// Whether the disk lists a file by this path only because it's open, though it has no name left.
+pub fn is_nameless(path: Str) -> Bool { path.starts_with("\0") }
+
+// Leaves out unfinished files, and nameless ones.
 pub fn finished_files() -> Map<Text, List<u8>> {
   var files = disk_files()
-  files.retain((path, _) => not store.is_leftover(path) and not path.starts_with("\0"))
+  files.retain((path, _) => not store.is_leftover(path) and not is_nameless(path))
   files
 }
 
