@@ -1,5 +1,6 @@
 // The tables and merges that the scenes of several subjects share.
 import server/scenarios { write_file }
+import /src/listing
 import ./machine { with_tables }
 
 pub const orchard: List<(Str, Str)> = [
@@ -73,4 +74,16 @@ pub fn with_fruit_store(scene: fn()) {
 // The table has the even keys from 20 to 30, two to a block.
 pub fn paired_listing() -> Text {
   List.filled_by(6, i => "put {20 + 2 * i} 1 {"x".repeat(9000)}").join("\n")
+}
+
+// The table has key0 to key8, three to a block of about 18,000 bytes.
+pub fn large_listing() -> Text {
+  List.filled_by(9, i => "put key{i} 1 {"x".repeat(6000)}").join("\n")
+}
+
+// That table, with a value's byte changed at each of these offsets.
+pub fn large_table_damaged_at(offsets: [Int]) -> List<u8> {
+  var bytes = listing.pack(large_listing())
+  for offset in offsets { bytes[offset] = 'y' }
+  bytes
 }

@@ -1,7 +1,7 @@
 // What a plain merge writes, and what stops it.
 import random
 import server/scenarios { read_file_bytes, run_command, write_file }
-import ./fixtures { orchard }
+import ./fixtures { large_listing, large_table_damaged_at, orchard }
 import ./machine { disk_files, full_sizes, output_of, refusal, with_tables }
 
 test "compact writes what's kept, and splits range deletions between tables" with scenarios {
@@ -100,11 +100,8 @@ test "compact replaces nothing" with scenarios {
 }
 
 test "damage or a conflict that's found late leaves nothing behind" with scenarios {
-  large = List.filled_by(9, i => "put key{i} 1 {"x".repeat(6000)}").join("\n")
-  with_tables([("large", large), ("rival", "delete key8 1")], () => {
-    var bytes = read_file_bytes("large") else panic("it was just written")
-    bytes[50_000] = 'y'
-    write_file("damaged", bytes)
+  with_tables([("large", large_listing()), ("rival", "delete key8 1")], () => {
+    write_file("damaged", large_table_damaged_at([50_000]))
     before = disk_files()
     expect run_command("compact damaged -o merged -t 1")
       == refusal(2, "damaged: it's damaged: a checksum doesn't match")
@@ -115,11 +112,8 @@ test "damage or a conflict that's found late leaves nothing behind" with scenari
 }
 
 test "damage stops a merge, even in a block that has nothing to keep" with scenarios {
-  large = List.filled_by(9, i => "put key{i} 1 {"x".repeat(6000)}").join("\n")
-  with_tables([("large", large), ("eraser", "delete-range a z 5")], () => {
-    var bytes = read_file_bytes("large") else panic("it was just written")
-    bytes[each(9_000, 27_000, 45_000)] = 'y'
-    write_file("large", bytes)
+  with_tables([("eraser", "delete-range a z 5")], () => {
+    write_file("large", large_table_damaged_at([each(9_000, 27_000, 45_000)]))
     before = disk_files()
     expect run_command("compact eraser large -o merged {each("", "-s 3", "--omit a z")}")
       == refusal(2, "large: it's damaged: a checksum doesn't match")

@@ -1,7 +1,7 @@
 // get and explain answer questions about tables, and read no more of them than they need.
-import server/scenarios { read_file_bytes, run_command, write_file }
+import server/scenarios { run_command, write_file }
 import /src/listing
-import ./fixtures { orchard, paired_listing }
+import ./fixtures { large_table_damaged_at, orchard, paired_listing }
 import ./machine { output_of, refusal, with_tables }
 
 test "get finds the newest value that's not hidden at a snapshot" with scenarios {
@@ -73,17 +73,13 @@ test "a value wins a tie, and a deletion stays over an omitted file even at vers
 
 test "a key can be read though the next block, or a table of other keys, is damaged"
     with scenarios {
-  large = List.filled_by(9, i => "put key{i} 1 {"x".repeat(6000)}").join("\n")
-  with_tables([("large", large), ("small", "put a 1 x")], () => {
-    var bytes = read_file_bytes("large") else panic("it was just written")
-    bytes[27_000] = 'y'  // The second block has key3 to key5.
-    write_file("next", bytes)
+  with_tables([("small", "put a 1 x")], () => {
+    write_file("next", large_table_damaged_at([27_000]))  // The second block has key3 to key5.
     expect output_of("get key2 next") == ["x".repeat(6000)]
     expect output_of("explain next -k key1")
       == ["keep put key1 1 in next: the latest state reads it"]
 
-    bytes[9_000] = 'y'
-    write_file("other", bytes)
+    write_file("other", large_table_damaged_at([9_000, 27_000]))
     expect output_of("get a small other") == ["x"]
   })
 }

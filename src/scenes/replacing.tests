@@ -1,7 +1,9 @@
 // What --replace replaces, and what it refuses, while nothing else touches the disk.
 import server/scenarios { run_command, write_file }
 import /src/listing
-import ./fixtures { orchard_redo, with_fruit_store, with_old_merge }
+import ./fixtures {
+  large_listing, large_table_damaged_at, orchard_redo, with_fruit_store, with_old_merge,
+}
 import ./machine { cant_replace, disk_files, disk_names, output_of, refusal, with_tables }
 
 const fruit: (Str, Str) = ("fruit.sst", "put apple 1 green\nput apple 3 red\nput kiwi 6 sour\n")
@@ -104,12 +106,9 @@ test "--replace never removes one of the store's tables" with scenarios {
 }
 
 test "late damage, a conflict or a full disk leaves the old folder as it was" with scenarios {
-  large = List.filled_by(9, i => "put key{i} 1 {"x".repeat(6000)}").join("\n")
-  var damaged = listing.pack(large)
-  damaged[50_000] = 'y'
   with_old_merge(() => {
-    write_file("large", listing.pack(large))
-    write_file("damaged", damaged)
+    write_file("large", listing.pack(large_listing()))
+    write_file("damaged", large_table_damaged_at([50_000]))
     write_file("rival", listing.pack("delete key8 1"))
     before = disk_files()
     expect run_command("compact damaged -o merged -t 1 --replace")
