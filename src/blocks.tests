@@ -1,20 +1,10 @@
-import ./samples { put_row, rows_of }
-
-fn encode(rows: [Row]) -> List<u8> {
-  var block = List<u8>(), previous = Key()
-  for row in rows {
-    append_row(edit block, previous, row)
-    previous = row.key
-  }
-
-  block
-}
+import ./samples { encode_block, put_row, rows_of }
 
 // A block ends with the row that fills it, as FORMAT.md says, and the rest go into further blocks.
 fn expect_read_back(rows: [Row]) {
   var count = 0
-  while count < rows.size and encode(rows[..count]).size < full_size { count += 1 }
-  expect decode(encode(rows[..count])) == rows[..count]
+  while count < rows.size and encode_block(rows[..count]).size < full_size { count += 1 }
+  expect decode(encode_block(rows[..count])) == rows[..count]
   if count < rows.size { expect_read_back(rows[count..]) }
 }
 
@@ -27,7 +17,7 @@ test "the layout, worked by hand" {
     },
   ]
   block: List<u8> = [0, 2, 'a', 'b', 1, 0xac, 2, 2, 'x', 2, 1, 'c', 2, 1, 1, 2, 0]
-  expect encode(rows) == block
+  expect encode_block(rows) == block
   expect decode(block) == rows
 }
 
@@ -38,7 +28,10 @@ test "so do rows that take more than one block" {
 }
 
 test "keys and versions have to ascend" {
-  expect decode(encode([put_row("b", 1, "x"), put_row(each("a", "b"), 2, "x")])) fails :out_of_order
+  expect decode(encode_block([
+    put_row("b", 1, "x"),
+    put_row(each("a", "b"), 2, "x"),
+  ])) fails :out_of_order
   expect decode([0, 1, 'a', 2, 5, 0, each(4, 5), 0]) fails :out_of_order
 }
 
@@ -50,6 +43,6 @@ test "impossible fields are refused" {
 
 test "no row follows a full block" {
   large = put_row("a", 1, List.filled(full_size, u8(0)))
-  expect decode(encode([large])) == [large]
-  expect decode(encode([large, put_row("b", 1, "x")])) fails :malformed
+  expect decode(encode_block([large])) == [large]
+  expect decode(encode_block([large, put_row("b", 1, "x")])) fails :malformed
 }

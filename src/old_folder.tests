@@ -1,17 +1,10 @@
 import file_details
 import system { FakeDisk }
+import ./fake_files { add_files, link, named }
 
 with Fs, Disk, FileInfo, FileControl = FakeDisk.new()
 
-fn add_files(paths: [Str]) {
-  for path in paths { Fs.files[path] = [] }
-}
-
-fn link(at: Str, target: Str) {
-  file_details.make_symlink(system.any_path(target), system.any_path(at))
-}
-
-fn count_tables(folder: Path) -> Size? { OldFolder.look(folder, ".").look_again() }
+fn look_twice(folder: Path) -> Size? { OldFolder.look(folder, ".").look_again() }
 
 fn should_replace(folder: Path, inputs: [(Path, Text)], within: Store?) -> Bool {
   OldFolder.look(folder, ".").should_replace(inputs, within)
@@ -19,27 +12,25 @@ fn should_replace(folder: Path, inputs: [(Path, Text)], within: Store?) -> Bool 
 
 fn expect_stray(name: Str) {
   message = "m: it can't be replaced, as {name} isn't a plain file named DIGITS.sst"
-  expect count_tables("m") fails InTheWay { message }
+  expect look_twice("m") fails InTheWay { message }
 }
 
 test "a folder's tables are counted, whatever they hold and however long their numbers" {
-  expect count_tables("m") is none
+  expect look_twice("m") is none
   io.make_folders("m")
-  expect count_tables("m") == 0
+  expect look_twice("m") == 0
   add_files(["m/0.sst", "m/000001.sst", "m/{"9".repeat(60)}.sst"])
-  expect count_tables("m") == 3
+  expect look_twice("m") == 3
 }
 
 test "a file or a link isn't a folder of tables, wherever the link leads" {
   add_files(["file", "m/1.sst"])
   link("link", each("m", "file", "gone"))
-  expect count_tables("file") fails InTheWay {
+  expect look_twice("file") fails InTheWay {
     message: "file: it isn't a folder, so it can't be replaced",
   }
 
-  expect count_tables("link") fails InTheWay {
-    message: "link: it's a link, so it can't be replaced",
-  }
+  expect look_twice("link") fails InTheWay { message: "link: it's a link, so it can't be replaced" }
 }
 
 test "a file of any other name is in the way" {
@@ -71,11 +62,7 @@ test "of several things in the way, the first in byte order is named" {
 test "a folder that can't be listed isn't taken for a missing or empty one" {
   add_files(["m/notes.txt"])
   file_details.chmod("m", 0o300)
-  expect count_tables("m") fails io.Error { reason: :denied, .. }
-}
-
-fn named(inputs: [Str]) -> List<(Path, Text)> {
-  inputs.map(input => (system.any_path(input), Text(input)))
+  expect look_twice("m") fails io.Error { reason: :denied, .. }
 }
 
 test "a folder that holds an input can't be replaced, however either is spelled" {

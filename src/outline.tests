@@ -1,18 +1,8 @@
 import system { FakeDisk }
 import ./entries { Revision, Row }
-import ./samples { put_row, rows_of }
+import ./samples { encode_block, put_row, rows_of }
 
 with Fs, Disk, FileInfo, FileControl = FakeDisk.new()
-
-fn encode(rows: [Row]) -> List<u8> {
-  var block = List<u8>(), previous = Key()
-  for row in rows {
-    blocks.append_row(edit block, previous, row)
-    previous = row.key
-  }
-
-  block
-}
 
 fn entry_of(block: [u8], rows: [Row]) -> IndexEntry {
   IndexEntry {
@@ -50,7 +40,7 @@ test "an outline has the versions of the values, whatever the size of a piece" (
   piece_size: u8,
 ) {
   rows = rows_of(points)
-  block = encode(rows)
+  block = encode_block(rows)
   expect_same_as_decoded(block, entry_of(block, rows), piece_size)
 }
 
@@ -63,7 +53,7 @@ test "a changed or cut block is judged as it is when decoded, even if its checks
     },
     put_row("b", u64.max_value(), "long enough to span pieces"),
   ]
-  good = encode(rows)
+  good = encode_block(rows)
   piece_size: u32 = each(1, 11, 1000)
   for at in 0..good.size {
     expect_same_as_decoded(good[..at], entry_of(good[..at], rows), piece_size)
@@ -79,15 +69,15 @@ test "a changed or cut block is judged as it is when decoded, even if its checks
 test "a value can be larger than a piece, but no row follows a full block" {
   rows = [put_row("a", 1, List.filled(each(16_377, 16_378, 200_000), u8(7))), put_row("b", 1, "x")]
   for some_rows in [rows[..1], rows[..]] {
-    block = encode(some_rows)
+    block = encode_block(some_rows)
     expect_same_as_decoded(block, entry_of(block, some_rows), 4096)
   }
 }
 
 test "a file that ends within the block is noticed" {
   rows = [put_row("a", 1, "x")]
-  Fs.files["t"] = encode(rows)
-  expect read_block(io.open("t"), entry_of(encode(rows), rows)) fails io.Error {
+  Fs.files["t"] = encode_block(rows)
+  expect read_block(io.open("t"), entry_of(encode_block(rows), rows)) fails io.Error {
     reason: :changed,
     ..,
   }

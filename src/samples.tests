@@ -1,4 +1,5 @@
-// Builds valid rows for tests.
+// Builds rows and blocks for tests.
+import ./blocks
 import ./entries { Key, Revision, Row, Version }
 
 pub fn put_row(key: [u8], version: Version, value: [u8]) -> Row {
@@ -19,4 +20,15 @@ pub fn rows_of(points: [(Key, Revision)]) -> List<Row> {
   }
 
   rows
+}
+
+// Puts the rows in one block, as they are, even if they're out of order or overfill it.
+pub fn encode_block(rows: [Row]) -> List<u8> {
+  var block = List<u8>(), previous = Key()
+  for row in rows {
+    blocks.append_row(edit block, previous, row)
+    previous = row.key
+  }
+
+  block
 }

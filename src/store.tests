@@ -1,21 +1,10 @@
 import system { FakeDisk }
+import ./fake_files { add_files, link, named }
 
 with Fs, Disk, FileInfo, FileControl = FakeDisk.new()
 
-fn add_files(paths: [Str]) {
-  for path in paths { Fs.files[path] = [] }
-}
-
-fn link(at: Str, target: Str) {
-  file_details.make_symlink(system.any_path(target), system.any_path(at))
-}
-
 fn find(folder: Str, inputs: [Str] = []) -> Store {
-  Store.find(
-    system.any_path(folder),
-    folder,
-    inputs.map(input => (system.any_path(input), Text(input))),
-  )
+  Store.find(system.any_path(folder), folder, named(inputs))
 }
 
 fn left_out(folder: Str, inputs: [Str] = []) -> List<Text> {

@@ -1,9 +1,7 @@
 #!/bin/sh
 # Runs the built program, $PROGRAM, on inputs that are large in each way that one can be.
 set -e
-
-# Packs what an awk program prints.
-generate() { awk "BEGIN { $2 }" | "$PROGRAM" pack - --out "$1"; }
+. "$(dirname "$0")/helpers.sh"
 
 expect_report() {
   tail -n 1 report | grep -q -- "$1" || { echo "expected '$1', but got: $(tail -n 1 report)"; exit 1; }

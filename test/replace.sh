@@ -1,10 +1,7 @@
 #!/bin/sh
 # Runs the built program, $PROGRAM, with --replace on real folders, links and pipes.
 set -e
-
-expect_text() {
-  grep -qF -- "$2" "$1" || { echo "expected '$2' in $1, but got: $(cat "$1")"; exit 1; }
-}
+. "$(dirname "$0")/helpers.sh"
 
 # Takes a message, and the arguments of a merge that has to be refused with it.
 expect_refusal() {

@@ -1,13 +1,7 @@
 #!/bin/sh
 # Runs the built program, $PROGRAM, on real stores: ones with links, and large ones.
 set -e
-
-# Packs what an awk program prints.
-generate() { awk "BEGIN { $2 }" | "$PROGRAM" pack - --out "$1"; }
-
-expect_text() {
-  grep -qF -- "$2" "$1" || { echo "expected '$2' in $1, but got: $(cat "$1")"; exit 1; }
-}
+. "$(dirname "$0")/helpers.sh"
 
 # Expects a merge of linked/7.sst to be refused with this message.
 expect_refusal() {
