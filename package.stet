@@ -5,4 +5,5 @@ limits src/main.stet
   // A store's links are followed wherever they lead.
   may read anything
   may edit $--out
-  only src/store may use system.any_path
+  only src/places may use system.any_path
+  only src/store may use src/places.Place.path, src/places.Place.entry

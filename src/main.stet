@@ -14,6 +14,7 @@ import ./merge
 import ./notation
 import ./old_folder { OldFolder }
 import ./omitted { KeyRange, Omitted }
+import ./places { Place }
 import ./plan { Plan }
 import ./snapshots { Snapshots }
 import ./store { Store }
@@ -158,12 +159,11 @@ fn open_table(file: cli.File) -> Table { Table.open(file.path(), file.text()) }
 // Saving removes what a killed save of the same name left behind, so an input mustn't be part of
 // that. Names can be spelled in several ways, so this refuses the leftovers of any save.
 fn refuse_leftover(file: cli.File) {
-  place = io.real_path(file.path()) catch e {
-    if e.reason is :missing { return }  // It's open, but has no name left to remove.
+  place = Place.find(file.path()) catch e {
     fail Failure { exit_code: bad_input, message: e.unquoted() }
   }
 
-  if store.is_leftover(place) {
+  if place?.is_leftover() == true {
     message = "{file.text()}: it was left by an unfinished merge or pack, so move it first"
     fail Failure { exit_code: bad_input, message }
   }

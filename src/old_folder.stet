@@ -3,6 +3,7 @@ import file_details
 import io
 import system { FileTime }
 import ./numbering
+import ./places { Place }
 import ./store { Store }
 
 pub data InTheWay { message: Text }
@@ -11,13 +12,14 @@ pub data InTheWay { message: Text }
 pub type OldFolder {
   pub readonly path: Path,
   above: Path,
-  place_above: Place?,
+  identity_above: Identity?,
   // It's none if nothing was there. While it's open, no new folder can have its inode.
   held: io.Folder?,
   tables: Map<Text, Fingerprint>,
 }
 
-data Place { real_path: Text, device: Int, inode: Int }
+// A folder keeps this only while it stays where it is, and no other takes its name.
+data Identity { place: Place, device: Int, inode: Int }
 
 // A new file can have an old one's inode, size and time of modification, but not its time of
 // change.
@@ -25,7 +27,7 @@ data Fingerprint { stat: io.Stat, changed: FileTime }
 
 // Fails unless nothing is at `path`, or a folder of tables. `above` is the folder that it's in.
 pub fn OldFolder.look(take path: Path, take above: Path) -> OldFolder fails InTheWay | io.Error {
-  place_above = place_of(above) catch e { fail io.error(path, e.reason) }
+  identity_above = identity_of(above) catch e { fail io.error(path, e.reason) }
   var held: io.Folder? = none, tables = Map<Text, Fingerprint>()
   if list_tables(path) is some(entries) {
     held = io.Folder.open_to_read(path)
@@ -34,7 +36,7 @@ pub fn OldFolder.look(take path: Path, take above: Path) -> OldFolder fails InTh
     }
   }
 
-  OldFolder { path, above, place_above, held, tables }
+  OldFolder { path, above, identity_above, held, tables }
 }
 
 // Returns false if nothing is there to replace, and fails unless all that's there may go. The
@@ -43,18 +45,18 @@ pub fn OldFolder.should_replace(self, inputs: [(Path, Text)], within: Store?) ->
     fails InTheWay | io.Error {
   claim if succeeds and result { OldFolder.look_again(self) returned some(_) }
   claim if succeeds and result {
-    every input in inputs { store.is_in(input.0, @path) returned false }
+    every input in inputs { places.is_in(input.0, @path) returned false }
   }
 
   if @look_again() is none { return false }
   for (path, name) in inputs {
-    if store.is_in(path, @path) { fail @refusal("it holds the input {name}") }
+    if places.is_in(path, @path) { fail @refusal("it holds the input {name}") }
   }
 
   // The merge counts on the tables that it leaves out to stay in the store.
   if within is some(found) {
     for member in found.left_out {
-      if store.is_in(member.path(), @path) {
+      if places.is_in(member.path(), @path) {
         fail @refusal("it holds the store's table {member.name}")
       }
     }
@@ -83,7 +85,7 @@ pub fn OldFolder.look_again(self) -> Size? fails InTheWay | io.Error {
   }
 
   // A save follows the folder above if it's renamed, but those looks didn't. So this comes last.
-  if place_of(@above) != @place_above {
+  if identity_of(@above) != @identity_above {
     fail @refusal("the folder above it has been renamed since the merge began")
   }
 
@@ -101,10 +103,10 @@ fn OldFolder.refusal(self, reason: Str) -> InTheWay {
   InTheWay { message: "{@path}: it can't be replaced, as {reason}" }
 }
 
-fn place_of(folder: Path) -> Place? {
-  real_path = io.real_path(folder) catch io.Error { reason: :missing, .. } { return none }
+fn identity_of(folder: Path) -> Identity? {
+  place = try Place.find(folder)
   stat = try io.stat(folder)
-  Place { real_path, device: stat.device, inode: stat.inode }
+  Identity { place, device: stat.device, inode: stat.inode }
 }
 
 // Returns none if the file has gone.

@@ -4,14 +4,14 @@ import file_trees
 import io
 import system
 import ./numbering { Numbering }
+import ./places { Place }
 import ./tables { Table, Unreadable }
 
-// A file or folder in a store. `place` is its absolute path with no links, so two spellings of it
-// have one place, but a hard link has another. `name` is what the user is shown.
-pub data Member { name: Text, place: Text, is_folder: Bool = false }
+// A file or folder in a store. `name` is what the user is shown.
+pub data Member { name: Text, place: Place, is_folder: Bool = false }
 
 // A name may pass through more links than the system will follow at once, so this goes by place.
-pub fn Member.path(self) -> Path { system.any_path(@place) }
+pub fn Member.path(self) -> Path { @place.path() }
 
 pub fn Member.open(self) -> Table fails Unreadable {
   file = io.open(@path()) catch e { fail unreadable(@name, e.reason) }
@@ -28,9 +28,10 @@ pub fn Store.find(folder: Path, name: Str, inputs: [(Path, Text)]) -> Store fail
   var numbering = Numbering()
   var tables = tables_below(locate(folder, name), edit numbering)
   places = Set.of(tables.map(each => each.place))
-  var input_places = Set<Text>()
+  var input_places = Set<Place>()
   for (path, input) in inputs {
-    if place_of(path, input) is some(place) and places.has(place) {
+    found = Place.find(path) catch e { fail unreadable(input, e.reason) }
+    if found is some(place) and places.has(place) {
       input_places.add(place)
     } else {
       fail Unreadable { message: "{input}: it isn't one of the tables of the store {name}" }
@@ -41,24 +42,12 @@ pub fn Store.find(folder: Path, name: Str, inputs: [(Path, Text)]) -> Store fail
   Store { left_out: tables, numbering }
 }
 
-// Whether this place is, or is inside, what a killed save left behind.
-pub fn is_leftover(place: Str) -> Bool {
-  place.split('/').any(name => file_trees.is_unfinished(name))
-}
-
-// Whether a file is directly in a folder, even if a link leads to it or the folder is mounted
-// twice. A file that's open, but has no name left, is in none.
-pub fn is_in(file: Path, folder: Path) -> Bool fails io.Error {
-  place = io.real_path(file) catch io.Error { reason: :missing, .. } { return false }
-  io.is_same_file(system.any_path(join(place.cut_last('/').0, "")), folder)
-}
-
 // Goes through the names in byte order, so whatever is reached twice has the first of its names.
 fn tables_below(take top: Member, edit numbering: Numbering) -> List<Member> {
   if not top.is_folder { fail unreadable(top.name, :not_folder) }
-  var tables = List<Member>(), seen = Set<Text>(), pending: List<Member> = [top]
+  var tables = List<Member>(), seen = Set<Place>(), pending: List<Member> = [top]
   while pending.pop() is some(member) {
-    if seen.has(member.place) or is_leftover(member.place) { continue }
+    if seen.has(member.place) or member.place.is_leftover() { continue }
     seen.add(member.place)
     if member.is_folder {
       pending += members_of(member, edit numbering).reversed()
@@ -77,7 +66,7 @@ fn members_of(folder: Member, edit numbering: Numbering) -> List<Member> {
   for name in names {
     if file_trees.is_unfinished(name) { continue }
     numbering.avoid(name)
-    member = locate(system.any_path(join(folder.place, name)), join(folder.name, name))
+    member = locate(folder.place.entry(name), join(folder.name, name))
     if member.is_folder or name.ends_with(".sst") { members.push(member) }
   }
 
@@ -95,8 +84,8 @@ fn join(folder: Str, name: Str) -> Text {
 
 fn locate(path: Path, name: Str) -> Member fails Unreadable {
   {
-    place = io.real_path(path)
-    stat = io.stat(system.any_path(place)) else fail io.error(path, :missing)
+    place = Place.of(path)
+    stat = io.stat(place.path()) else fail io.error(path, :missing)
     Member { name, place, is_folder: stat.kind is :folder }
   } catch e {
     if e.reason is :missing | :not_folder | :invalid and is_link(path) {
@@ -110,14 +99,6 @@ fn locate(path: Path, name: Str) -> Member fails Unreadable {
 // This only chooses the words of a failure, so it doesn't matter if it can't tell.
 fn is_link(path: Path) -> Bool {
   (file_details.metadata(path, follow: false)?.kind is some(:link)) catch _ { false }
-}
-
-// Returns none for a file that's open, but has no name left.
-fn place_of(path: Path, name: Str) -> Text? {
-  io.real_path(path) catch e {
-    if e.reason is :missing { return none }
-    fail unreadable(name, e.reason)
-  }
 }
 
 fn unreadable(name: Str, reason: system.FsError) -> Unreadable {

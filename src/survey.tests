@@ -1,18 +1,26 @@
 import system { FakeDisk }
 import ./listing
+import ./places { Place }
 
 with Fs, Disk, FileInfo, FileControl = FakeDisk.new()
 
 // The left-out tables are the files t0, t1 and so on, which go by the names s/0, s/1 and so on.
-fn survey(input: Str, left_out: [List<u8>], only: [u8]? = none) -> Findings {
+// The `denied` files can't be opened once they've been found.
+fn survey(
+  input: Str,
+  left_out: [List<u8>],
+  only: [u8]? = none,
+  denied: List<Text> = [],
+) -> Findings {
   Fs.files["input"] = listing.pack(input)
   inputs: List<Table> = [Table.open("input", "input")]
   var members = List<Member>()
   for number, bytes in left_out {
     Fs.files["t{number}"] = bytes
-    members.push(Member { name: "s/{number}", place: "/here/t{number}" })
+    members.push(Member { name: "s/{number}", place: Place.of("./t{number}") })
   }
 
+  Fs.denied = denied
   look_beneath(inputs, inputs[0].directory.ranges, members, only)
 }
 
@@ -69,8 +77,7 @@ test "every directory is read, and a failure has the table's name" {
     message: "s/0: it isn't a table, or its end is missing",
   }
 
-  Fs.denied = ["t0"]
-  expect survey("put a 1 x", [listing.pack("")]) fails Unreadable {
+  expect survey("put a 1 x", [listing.pack("")], denied: ["t0"]) fails Unreadable {
     message: "s/0: access is denied",
   }
 }

@@ -1,18 +1,17 @@
 // A merge keeps track of its own folder, whatever another program does while that's hidden.
+// The path of a new table that's still in the merge's hidden folder.
 import file_details
 import system
 import server/scenarios { read_file_bytes, write_file }
-import /src/store
 import ./fixtures { orchard, orchard_merge, orchard_redo }
 import ./machine {
-  disk_files, disk_names, leftover_of, make_folder, merged_files, output_of, refusal, rename,
-  with_tables,
+  disk_files, disk_names, is_unfinished, leftover_of, make_folder, merged_files, output_of, refusal,
+  rename, with_tables,
 }
 import ./sweep { interrupt_anywhere }
 
-// The path of a new table that's still in the merge's hidden folder.
 fn hidden(table: Str) -> Text? {
-  try disk_names().first_where(path => store.is_leftover(path) and path.ends_with("/{table}"))
+  try disk_names().first_where(path => is_unfinished(path) and path.ends_with("/{table}"))
 }
 
 test "a merge finds its hidden folder, whatever its name and whatever a killed merge left"

@@ -1,10 +1,10 @@
 // Runs the real main on a simulated machine, and looks at that machine's disk. The other files in
 // this folder test one subject each in that way.
+import file_trees
 import system
 import server/scenarios { CommandResult, read_file_bytes, run_command, start_command, write_file }
 import /src/listing
 import /src/main
-import /src/store
 
 // Runs a test's commands on a machine that has a table for each of these names and listings.
 pub fn with_tables(listings: [(Str, Str)], scene: fn()) {
@@ -42,13 +42,18 @@ pub fn disk_files() -> Map<Text, List<u8>> {
 
 pub fn disk_names() -> List<Text> { disk_files().keys().sorted() }
 
+// Whether a path is that of a save that's under way or was killed, or is inside one.
+pub fn is_unfinished(path: Str) -> Bool {
+  path.split('/').any(name => file_trees.is_unfinished(name))
+}
+
 // Whether the disk lists a file by this path only because it's open, though it has no name left.
 pub fn is_nameless(path: Str) -> Bool { path.starts_with("\0") }
 
 // Leaves out unfinished files, and nameless ones.
 pub fn finished_files() -> Map<Text, List<u8>> {
   var files = disk_files()
-  files.retain((path, _) => not store.is_leftover(path) and not is_nameless(path))
+  files.retain((path, _) => not is_unfinished(path) and not is_nameless(path))
   files
 }
 
