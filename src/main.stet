@@ -13,11 +13,8 @@ import ./listing
 import ./merge
 import ./notation
 import ./old_folder { OldFolder }
-import ./omitted { KeyRange, Omitted }
-import ./places { Place }
-import ./plan { Plan }
-import ./snapshots { Snapshots }
-import ./store { Store }
+import ./omitted { KeyRange }
+import ./request { Request, open_table, refuse_leftover }
 import ./tables { Table }
 
 // The only writes are those that create a new private table, or save a folder of tables.
@@ -154,44 +151,20 @@ fn dump(file: cli.File) {
   }
 }
 
-fn open_table(file: cli.File) -> Table { Table.open(file.path(), file.text()) }
-
-// Saving removes what a killed save of the same name left behind, so an input mustn't be part of
-// that. Names can be spelled in several ways, so this refuses the leftovers of any save.
-fn refuse_leftover(file: cli.File) {
-  place = Place.find(file.path()) catch e {
-    fail Failure { exit_code: bad_input, message: e.unquoted() }
-  }
-
-  if place?.is_leftover() == true {
-    message = "{file.text()}: it was left by an unfinished merge or pack, so move it first"
-    fail Failure { exit_code: bad_input, message }
-  }
-}
-
-fn open_plan(files: Files, snapshots: [Version], omitted: [OmittedRange]) -> Plan {
-  ranges = omitted.map(((first, last)) => KeyRange { first: first.bytes, last: last.bytes })
-  Plan(files.map(open_table), Snapshots(snapshots), Omitted(ranges))
-}
-
-fn with_names(files: Files) -> List<(Path, Text)> {
-  files.map(file => (file.path(), Text(file.text())))
-}
-
-fn find_store(folder: cli.File, inputs: Files) -> Store {
-  Store.find(folder.path(), folder.text(), with_names(inputs))
-}
-
 fn print_line(line: Str) { Console.print(line) }
 
-fn plan_merge(files: Files, options: Compact) -> Plan {
-  var planned = open_plan(files, options.snapshots, options.omitted)
-  for file in files { refuse_leftover(file) }
-  if options.store is some(folder) { planned.look_in(find_store(folder, files), only: none) }
-  planned
+fn request_of(
+  files: Files,
+  snapshots: [Version],
+  omitted: [OmittedRange],
+  store: cli.File?,
+) -> Request {
+  ranges = omitted.map(((first, last)) => KeyRange { first: first.bytes, last: last.bytes })
+  Request { files, snapshots, omitted: ranges, store }
 }
 
 fn run_compact(files: Files, options: Compact) {
+  request = request_of(files, options.snapshots, options.omitted, options.store)
   out = options.out.path()
   above: Path = "{options.out.setting().parent_folder()}"
 
@@ -199,13 +172,13 @@ fn run_compact(files: Files, options: Compact) {
   var outgoing: OldFolder? = none
   if options.replace {
     outgoing = OldFolder.look(out, above) catch e {
-      _ = plan_merge(files, options)  // A bad input is reported ahead of what's in the way.
+      _ = request.plan(:merging)  // A bad input is reported ahead of what's in the way.
       fail e
     }
   }
 
-  planned = plan_merge(files, options)
-  replaces = outgoing is some(folder) and folder.should_replace(with_names(files), planned.store)
+  planned = request.plan(:merging)
+  replaces = outgoing is some(folder) and folder.should_replace(request.inputs(), planned.store)
   output = compact.Output { path: out, above, old_folder: outgoing, replaces }
   for line in compact.compact(planned, options.target_size.bytes, output) { print_line(line) }
 
@@ -224,10 +197,9 @@ fn run(command: Command) {
   match command {
     :compact(files, options) => run_compact(files, options)
     :explain(files, options) => {
-      var planned = open_plan(files, options.snapshots, options.omitted)
+      request = request_of(files, options.snapshots, options.omitted, options.store)
       only = options.key?.bytes
-      if options.store is some(folder) { planned.look_in(find_store(folder, files), only) }
-      explain.explain(planned, only, print_line)
+      explain.explain(request.plan(:explaining(only)), only, print_line)
     }
     :get(key, files, options) =>
       get(key, files.map(open_table), options.snapshot else entries.latest)

@@ -6,7 +6,7 @@ import ./directory { Directory, IndexEntry, footer_size }
 import ./entries { Row, Span }
 import ./outline { Outline }
 
-// A table or a store that can't be read, or is damaged.
+// An input or a store that can't be read, is damaged or mustn't be used.
 pub data Unreadable { message: Text }
 
 pub type Table {
