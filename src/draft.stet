@@ -3,9 +3,7 @@
 import fnv
 import io
 import system
-
-// A merge that failed. If its own folder may have taken the name all the same, the message says so.
-pub data Unfinished { message: Text }
+import ./saving { Product, Unfinished }
 
 // Both folders are held open, so they're still known after a rename, and keep their inodes.
 pub type Draft {
@@ -64,7 +62,8 @@ pub fn Draft.check_hidden(self) fails Unfinished | io.Error {
 pub fn Draft.check_saved(self) fails Unfinished {
   // The name is looked at last, since a merge that replaces the folder also removes its tables.
   (loss, holder) = (@first_loss(), @holder()) catch e {
-    fail @in_place(io.error(@path, e.reason).unquoted(), "the new tables couldn't be checked")
+    fail @product()
+      .in_place(io.error(@path, e.reason).unquoted(), "the new tables couldn't be checked")
   }
 
   if holder is :another {
@@ -74,20 +73,15 @@ pub fn Draft.check_saved(self) fails Unfinished {
 
   problem = "{@path}: {loss else return}"
   if holder is :nothing { fail Unfinished { message: problem } }
-  fail @in_place(problem, "the result is incomplete and mustn't be used")
+  fail @product().in_place(problem, "the result is incomplete and mustn't be used")
 }
 
 // A save can fail after the folder has its name, so this adds to `problem` what's there now.
 pub fn Draft.fail_with(self, problem: Str) fails Unfinished {
-  holder = @holder() catch _ {
-    fail Unfinished {
-      message: "{problem}, and sst can't tell whether {@path} now holds the new tables",
-    }
-  }
-
+  holder = @holder() catch _ { fail @product().cant_tell(problem, @path) }
   if holder is not :this_one { fail Unfinished { message: problem } }
   @check_saved()
-  fail @in_place(problem, "that may not survive a power cut")
+  fail @product().unsynced(problem)
 }
 
 // What has the output's name.
@@ -98,9 +92,8 @@ fn Draft.holder(self) -> Holder {
   if found.is_same_file(@identity) { :this_one } else { :another }
 }
 
-fn Draft.in_place(self, problem: Str, caveat: Str) -> Unfinished {
-  old_folder = if @replaces { ". The old folder was replaced" } else { "" }
-  Unfinished { message: "{problem}. The new folder is in place{old_folder}, but {caveat}" }
+fn Draft.product(self) -> Product {
+  if @replaces { :replacement } else { :folder }
 }
 
 fn Draft.first_loss(self) -> Text? {

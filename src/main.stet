@@ -6,7 +6,6 @@ import io
 import system
 import ./arguments { KeyArgument, SizeArgument }
 import ./compact
-import ./draft
 import ./entries { Version }
 import ./explain
 import ./listing
@@ -15,6 +14,7 @@ import ./notation
 import ./old_folder { OldFolder }
 import ./omitted { KeyRange }
 import ./request { Request, open_table, refuse_leftover }
+import ./saving
 import ./tables { Table }
 
 // The only writes are those that create a new private table, or save a folder of tables.
@@ -116,29 +116,7 @@ fn pack(source: cli.FileOrDash, out: Path) {
     fail Failure { exit_code: bad_input, message: "{source.text()}:{e.line_number}: {e.message}" }
   }
 
-  save_table(out, bytes)
-}
-
-// The last sync comes after the table has its name, so a failure doesn't mean that it isn't there.
-fn save_table(out: Path, bytes: [u8]) {
-  before = io.stat_no_follow(out)
-  io.save_new_private(out, bytes) catch e {
-    if e.reason is :exists { fail e }
-    is_in_place = has_gained(out, before, bytes) catch _ {
-      message = "{e.unquoted()}, and sst can't tell whether {out} now holds the new table"
-      fail Failure { exit_code: write_failed, message }
-    }
-
-    if not is_in_place { fail e }
-    message = "{e.unquoted()}. The new table is in place, but that may not survive a power cut"
-    fail Failure { exit_code: write_failed, message }
-  }
-}
-
-// Whether a file with just these bytes has come to `path`, which had `before`.
-fn has_gained(path: Path, before: io.Stat?, bytes: [u8]) -> Bool {
-  now = io.stat_no_follow(path) else return false
-  now != before and now.kind is :file and now.size == bytes.size and io.read(path) == bytes
+  saving.save_table(out, bytes)
 }
 
 fn dump(file: cli.File) {
@@ -190,8 +168,8 @@ fn run_compact(files: Files, options: Compact) {
 
 fn run(command: Command) {
   // Only --replace lets a folder be replaced.
-  claim before file_trees.save_tree_with(_, saving, _) {
-    not saving.replace_target or command is :compact(_, asked) and asked.replace
+  claim before file_trees.save_tree_with(_, tree, _) {
+    not tree.replace_target or command is :compact(_, asked) and asked.replace
   }
 
   match command {
@@ -249,7 +227,7 @@ fn main() -> u8 {
       tables.Unreadable(unreadable) => report(bad_input, unreadable.message)
       merge.Conflict(conflict) => report(bad_input, conflict.message)
       old_folder.InTheWay(obstacle) => report(write_failed, obstacle.message)
-      draft.Unfinished(unfinished) => report(write_failed, unfinished.message)
+      saving.Unfinished(unfinished) => report(write_failed, unfinished.message)
       error.Error(problem) => report(write_failed, problem.operator_message())
       io.Error(problem) => report(write_failed, problem.unquoted())
     }
