@@ -1,59 +1,50 @@
-// Writes what survives a merge into a new folder of tables.
-import error
+// Carries out a merge. `compact` has all of its looks, writes and checks, in their order.
 import file_trees { TreeWriter }
-import system
 import ./draft { Draft }
 import ./listing
 import ./numbering { Numbering }
 import ./old_folder { OldFolder }
+import ./output { Output }
 import ./plan { Plan }
+import ./request { Request }
+import ./saving { Product }
 import ./splitter { Splitter }
 import ./survivors { Survivors }
 
-// Where the new folder goes.
-pub data Output {
-  path: Path,
-  above: Path,             // The folder that it's in.
-  old_folder: OldFolder?,  // With --replace, what was there when the merge began.
-  replaces: Bool,          // Whether that's a folder, which may go.
-}
-
 // The folder appears whole or not at all, and an old one stays until then. Returns the lines of a
 // report on it.
-pub fn compact(plan: Plan, target_size: Int, output: Output) -> List<Text> {
-  options = system.TreeOptions {
-    max_total_bytes: Size.largest(),
-    max_buffer_bytes: Size.largest(),
-    max_entries: Size.largest(),
-    mode: 0o666,  // The folder gets the usual permissions, but each table is added as private.
-    replace_target: output.replaces,
-  }
+pub fn compact(request: Request, target_size: Int, output: Output) -> List<Text> {
+  // This comes first, since planning can take long, and what arrives meanwhile mustn't be removed.
+  old_folder = OldFolder.look(output)
+
+  // A bad input is reported ahead of anything that's in the way.
+  plan = request.plan(:merging)
+  replaces = old_folder.should_replace(request.inputs(), plan.store)
 
   var report = List<Text>()
   if plan.store is some(store) {
     report.push("left out {store.left_out.size.with_noun("table", "tables")}")
   }
 
-  var written: Draft? = none
-  file_trees.save_tree_with(output.path, options, (edit tree) => {
-    tree.add_folder("")  // Even a merge with no tables takes an old folder's place.
-    var draft = Draft.open(output.path, output.above)
-    report += write_tables(plan, target_size, edit tree, edit draft)
-    draft.check_hidden()
+  ((draft, replaced), late_problem) = saving.save_folder(output.path, replaces, (edit tree) => {
+    var hidden = Draft.open(output)
+    report += write_tables(plan, target_size, edit tree, edit hidden)
+    hidden.check_hidden()
 
     // All that's in the old folder is about to go, and more may have come during a long merge.
-    if output.old_folder?.look_again() is some(count) and output.replaces {
-      report.push("replaced {count.with_noun("old table", "old tables")}")
-      draft.replaces = true
-    }
+    old_tables = old_folder.look_again()
+    (hidden, if replaces { old_tables } else { none })
+  })
 
-    written = draft
-  }) catch error.Error(problem) {
-    if written is some(draft) { draft.fail_with(problem.operator_message()) }
-    fail problem
+  // The library has now synced the folder and given it its name, or has failed while doing so.
+  product: Product = if replaced is none { :folder } else { :replacement }
+  if late_problem is some(problem) { draft.fail_with(problem, product) }
+  draft.check_saved(product)
+
+  if replaced is some(count) {
+    report.push("replaced {count.with_noun("old table", "old tables")}")
   }
 
-  (written else panic("the save succeeded")).check_saved()
   report
 }
 

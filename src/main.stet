@@ -13,6 +13,7 @@ import ./merge
 import ./notation
 import ./old_folder { OldFolder }
 import ./omitted { KeyRange }
+import ./output { Output }
 import ./request { Request, open_table, refuse_leftover }
 import ./saving
 import ./tables { Table }
@@ -30,7 +31,9 @@ claim never uses files except [
 claim before file_trees.save_tree_with(folder, options, _) {
   not options.allow_empty_target
     and (not options.replace_target
-      or any OldFolder.should_replace(approved) returned true { identical(approved.path, folder) })
+      or any OldFolder.should_replace(approved) returned true {
+        identical(approved.output.path, folder)
+      })
 }
 
 // No other user can read a table in that folder.
@@ -143,22 +146,13 @@ fn request_of(
 
 fn run_compact(files: Files, options: Compact) {
   request = request_of(files, options.snapshots, options.omitted, options.store)
-  out = options.out.path()
-  above: Path = "{options.out.setting().parent_folder()}"
-
-  // This comes first, since planning can take long, and what arrives meanwhile mustn't be removed.
-  var outgoing: OldFolder? = none
-  if options.replace {
-    outgoing = OldFolder.look(out, above) catch e {
-      _ = request.plan(:merging)  // A bad input is reported ahead of what's in the way.
-      fail e
-    }
+  output = Output {
+    path: options.out.path(),
+    above: "{options.out.setting().parent_folder()}",
+    may_replace: options.replace,
   }
 
-  planned = request.plan(:merging)
-  replaces = outgoing is some(folder) and folder.should_replace(request.inputs(), planned.store)
-  output = compact.Output { path: out, above, old_folder: outgoing, replaces }
-  for line in compact.compact(planned, options.target_size.bytes, output) { print_line(line) }
+  for line in compact.compact(request, options.target_size.bytes, output) { print_line(line) }
 
   // Lost output makes the exit code 101. If it's busy, it's only waiting for its reader.
   if Stdout.flush() is :failed(reason) and reason is not :busy {

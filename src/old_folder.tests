@@ -4,10 +4,14 @@ import ./fake_files { add_files, link, named }
 
 with Fs, Disk, FileInfo, FileControl = FakeDisk.new()
 
-fn look_twice(folder: Path) -> Size? { OldFolder.look(folder, ".").look_again() }
+fn look(path: Path, above: Path = ".") -> OldFolder {
+  OldFolder.look(Output { path, above, may_replace: true })
+}
+
+fn look_twice(folder: Path) -> Size? { look(folder).look_again() }
 
 fn should_replace(folder: Path, inputs: [(Path, Text)], within: Store?) -> Bool {
-  OldFolder.look(folder, ".").should_replace(inputs, within)
+  look(folder).should_replace(inputs, within)
 }
 
 fn expect_stray(name: Str) {
@@ -100,7 +104,7 @@ test "a folder that holds one of the store's tables can't be replaced, even outs
 test "an old table that's rewritten is noticed, even if its size and times are put back" {
   Fs.files["m/1.sst"] = "old".bytes
   before = file_details.metadata("m/1.sst", follow: false) else panic("it was just written")
-  seen = OldFolder.look("m", ".")
+  seen = look("m")
   Fs.time += 1_000_000_000
   io.open_to_write("m/1.sst").write_at(0, "new")
   file_details.set_times("m/1.sst", before.modified, before.accessed)
@@ -111,7 +115,7 @@ test "an old table that's rewritten is noticed, even if its size and times are p
 
 test "old tables may be read or removed during the merge, and so may their folder" {
   add_files(["m/1.sst", "m/2.sst"])
-  seen = OldFolder.look("m", ".")
+  seen = look("m")
   Fs.time += 1_000_000_000
   _ = io.read("m/1.sst")
   io.remove("m/2.sst")
@@ -126,10 +130,25 @@ test "old tables may be read or removed during the merge, and so may their folde
 
 test "a renamed folder above is noticed, even with no old folder or a link in its place" {
   add_files([each("up/m/1.sst", "up/other")])
-  seen = OldFolder.look("up/m", "up")
+  seen = look("up/m", "up")
   io.rename("up", "moved")
   if each(true, false) { link("up", "moved") }
   expect seen.look_again() fails InTheWay {
     message: "up/m: it can't be replaced, as the folder above it has been renamed since the merge began",
+  }
+}
+
+test "without --replace, nothing is replaced, and nothing is in the way" {
+  add_files([each("m/1.sst", "m/notes.txt", "m")])
+  seen = OldFolder.look(Output { path: "m", above: ".", may_replace: false })
+  expect not seen.should_replace([], none) and seen.look_again() is none
+}
+
+test "what the first look found in the way is reported, even if it has gone since" {
+  add_files(["m/notes.txt"])
+  seen = look("m")
+  io.remove("m/notes.txt")
+  expect seen.should_replace([], none) fails InTheWay {
+    message: "m: it can't be replaced, as notes.txt isn't a plain file named DIGITS.sst",
   }
 }

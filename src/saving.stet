@@ -1,6 +1,9 @@
 // Saves a table or a folder, and words what a failed save left. The last sync comes after the
 // output has its name, so a failure doesn't mean that it isn't there.
+import error
+import file_trees { TreeWriter }
 import io
+import system
 
 // A save that failed. If its output may have taken the name all the same, the message says so.
 pub data Unfinished { message: Text }
@@ -41,4 +44,32 @@ pub fn save_table(path: Path, bytes: [u8]) fails Unfinished | io.Error {
 fn has_gained(path: Path, before: io.Stat?, bytes: [u8]) -> Bool {
   now = io.stat_no_follow(path) else return false
   now != before and now.kind is :file and now.size == bytes.size and io.read(path) == bytes
+}
+
+// Has `fill` write a hidden folder, and then syncs that and gives it its name. Returns what `fill`
+// did, and the failure of those last steps if there was one, since only the caller can then find
+// out whether the folder is in place.
+pub fn save_folder<T: Owned, E>(
+  path: Path,
+  replaces: Bool,
+  fill: fn(edit TreeWriter) -> T fails E | error.Error,
+) -> (T, Text?) fails E | error.Error {
+  options = system.TreeOptions {
+    max_total_bytes: Size.largest(),
+    max_buffer_bytes: Size.largest(),
+    max_entries: Size.largest(),
+    mode: 0o666,  // The folder gets the usual permissions, but each table is added as private.
+    replace_target: replaces,
+  }
+
+  // The library's call that returns a value needs the right to edit the whole folder above.
+  var filled: T? = none
+  file_trees.save_tree_with(path, options, (edit tree) => {
+    tree.add_folder("")  // Even a folder with no tables takes an old one's place.
+    filled = fill(edit tree)
+  }) catch error.Error(problem) {
+    return (filled else fail problem, problem.operator_message())
+  }
+
+  (filled else panic("the library only saves a folder that it has had filled"), none)
 }
