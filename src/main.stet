@@ -196,21 +196,35 @@ fn refuse_file_as_key() {
   fail Failure { exit_code: bad_input, message }
 }
 
-// A repeated option's last value usually wins, but ignoring a store could bring deleted data back.
-fn read_command() -> Command {
-  command = cli.read<Command>("sst") catch e {
-    if e.reason is not :help { refuse_file_as_key() }
-    fail e
-  }
+type Parsed = valid(Command) | invalid(cli.Error)
 
+fn read_command() -> Command {
+  parsed = Parsed.valid(parse()) catch e { Parsed.invalid(e) }
+
+  // A forgotten key can swallow an input or --out, so it's reported ahead of what that breaks. It
+  // comes after the parse only so that --help still works.
   refuse_file_as_key()
-  has_store = match command {
+  match take parsed {
+    :valid(command) => command
+    :invalid(problem) => fail problem
+  }
+}
+
+// This prints the help and ends the program, if that's asked for.
+fn parse() -> Command fails cli.Error {
+  command = cli.read<Command>("sst")
+
+  // A repeated option's last value usually wins, but ignoring a store could bring deleted data
+  // back. Only a parse shows that there's a store, so it takes a second one to refuse repeats.
+  if command.has_store() { cli.read<Command>("sst", reject_repeats: true) } else { command }
+}
+
+fn Command.has_store(self) -> Bool {
+  match self {
     :compact(_, options) => options.store is not none
     :explain(_, options) => options.store is not none
     else => false
   }
-
-  if has_store { cli.read<Command>("sst", reject_repeats: true) } else { command }
 }
 
 fn main() -> u8 {
