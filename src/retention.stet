@@ -1,6 +1,4 @@
 // The rule that decides which of one key's entries survive.
-part retention_lemmas
-
 must not panic
 
 import ./entries { Version }
@@ -131,55 +129,6 @@ spec fn is_fair(
   }
 }
 
-// The place of the newest event that a snapshot sees, among the first few that are present.
-spec fn newest_seen(timeline: [Event], is_present: [Bool], count: Int, snapshot: Version) -> Int? {
-  claim if result is some(at) { 0 <= at < timeline.size and at < count }
-
-  if count <= 0 or count > timeline.size or count > is_present.size { return none }
-  if is_present[count - 1] and timeline[count - 1].version <= snapshot { return count - 1 }
-  newest_seen(timeline, is_present, count - 1, snapshot)
-}
-
-spec fn value_at(timeline: [Event], place: Int?) -> Int? {
-  if place is some(at) and 0 <= at < timeline.size and not timeline[at].is_deletion {
-    at
-  } else {
-    none
-  }
-}
-
-// Every retained snapshot reads the same value, or none, before and after. `survives` may keep more
-// deletions than the verdicts do, as happens when another key needs a range deletion.
-pub proof fn reads_are_unchanged(
-  timeline: [Event],
-  snapshots: Snapshots,
-  is_omitted: Bool,
-  survives: [Bool],
-  snapshot: Version,
-) {
-  require is_ascending(timeline) and snapshots.retains(snapshot) and survives.size == timeline.size
-  require every at, verdict in judge(timeline, snapshots, is_omitted) {
-    if verdict.keeps() { survives[at] } else { timeline[at].is_deletion or not survives[at] }
-  }
-
-  spec before = newest_seen(timeline, timeline.map(_ => true), timeline.size, snapshot)
-  spec after = newest_seen(timeline, survives, timeline.size, snapshot)
-  claim value_at(timeline, after) == value_at(timeline, before)
-  claim if is_omitted { after == before }
-
-  verdicts = judge(timeline, snapshots, is_omitted)
-  prefix_reads_the_same(
-    timeline,
-    snapshots,
-    is_omitted,
-    verdicts,
-    survives,
-    timeline.map(_ => true),
-    timeline.size,
-    snapshot,
-  )
-}
-
 // If a snapshot sees an event after a value that's kept, it sees one that's kept too.
 pub proof fn kept_value_stays_hidden(
   timeline: [Event],
@@ -203,4 +152,14 @@ pub proof fn kept_value_stays_hidden(
   if verdicts[next].keeps() { return }
   value_is_exposed(timeline, verdicts, value, next)
   kept_value_stays_hidden(timeline, snapshots, is_omitted, verdicts, value, next + 1, snapshot)
+}
+
+proof fn value_is_exposed(timeline: [Event], verdicts: [Verdict], value: Int, count: Int) {
+  require verdicts.size == timeline.size and 0 <= value < count <= timeline.size
+  require not timeline[value].is_deletion and verdicts[value].keeps()
+  require every between in value + 1..count { not verdicts[between].keeps() }
+
+  claim exposed_value(timeline, verdicts[..count]) == value
+
+  if count > value + 1 { value_is_exposed(timeline, verdicts, value, count - 1) }
 }
