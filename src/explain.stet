@@ -35,7 +35,7 @@ fn key_lines(plan: Plan, ruling: Ruling) -> List<Text> {
     found = history.found[position]
     entry = point_text(history.key, found)
     name = plan.inputs[found.source].name
-    if ruling.saved_by(at, plan.findings) is some(held) {
+    if ruling.held_beneath(at, plan.findings) is some(held) {
       lines.push(line(true, entry, name, held_reason(plan, held)))
     } else {
       lines.push(line(ruling.verdicts[at].keeps(), entry, name, point_reason(plan, ruling, at)))

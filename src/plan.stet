@@ -88,6 +88,6 @@ pub fn Plan.judge_ranges(self, only: [u8]?) -> RangeVerdicts {
     for ruling in @rulings(span) { verdicts.hear(ruling) }
   }
 
-  verdicts.save(@ranges, @findings)
+  verdicts.keep_for_store(@ranges, @findings)
   verdicts
 }

@@ -19,7 +19,7 @@ pub fn RangeVerdict.keeps(self) -> Bool {
 }
 
 // The verdicts are final once they've heard the ruling on each key from `start` up to `end`, and
-// then saved what a store needs.
+// then kept what a store needs.
 pub type RangeVerdicts {
   pub readonly by_position: List<RangeVerdict?>,  // It's none for one that isn't asked about.
   pub readonly start: Key = [],
@@ -104,7 +104,7 @@ pub fn RangeVerdicts.hear(edit self, ruling: Ruling) {
 }
 
 // Keeps those that would be dropped, but have an older value beneath them in a left-out table.
-pub fn RangeVerdicts.save(edit self, ranges: [RangeDeletion], findings: Findings) {
+pub fn RangeVerdicts.keep_for_store(edit self, ranges: [RangeDeletion], findings: Findings) {
   proved require @by_position.size == ranges.size
 
   claim @by_position.size == ranges.size

@@ -130,7 +130,7 @@ spec fn is_fair(
 }
 
 // If a snapshot sees an event after a value that's kept, it sees one that's kept too.
-pub proof fn kept_value_stays_hidden(
+pub proof fn kept_event_comes_in_time(
   timeline: [Event],
   snapshots: Snapshots,
   is_omitted: Bool,
@@ -151,7 +151,7 @@ pub proof fn kept_value_stays_hidden(
 
   if verdicts[next].keeps() { return }
   value_is_exposed(timeline, verdicts, value, next)
-  kept_value_stays_hidden(timeline, snapshots, is_omitted, verdicts, value, next + 1, snapshot)
+  kept_event_comes_in_time(timeline, snapshots, is_omitted, verdicts, value, next + 1, snapshot)
 }
 
 proof fn value_is_exposed(timeline: [Event], verdicts: [Verdict], value: Int, count: Int) {

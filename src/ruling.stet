@@ -72,19 +72,19 @@ fn timeline_of(
 
 // If the verdict on this revision's event drops it, but it's a deletion with an older value beneath
 // it in a left-out table, returns that value. The other events keep their verdicts.
-pub fn Ruling.saved_by(self, at: Size, findings: Findings) -> read Held? {
+pub fn Ruling.held_beneath(self, at: Size, findings: Findings) -> read Held? {
   if @verdicts[at].keeps() or not @timeline[at].is_deletion { return none }
   findings.beneath_delete(@history.key, @timeline[at].version)
 }
 
-// Returns the key, and those of its revisions that are kept or saved.
+// Returns the key, and those of its revisions that are kept, by their verdicts or for a store.
 pub fn Ruling.into_row(take self, findings: Findings) -> Row {
   proved require @is_in_order() and @has_every_revision()
 
   claim result.key == old @history.key and is_oldest_first(result.revisions)
   claim every revision: Revision {
     result.revisions.has(revision)
-      == ((old self).keeps(revision) or (old self).saves(revision, findings))
+      == ((old self).keeps(revision) or (old self).keeps_for_store(revision, findings))
   }
 
   spec whole = self
@@ -104,13 +104,13 @@ pub fn Ruling.into_row(take self, findings: Findings) -> Row {
 
     invariant every earlier in 0..at {
       if whole.origins[earlier] is :point(position)
-          and whole.saves(whole.history.found[position].revision, findings) {
+          and whole.keeps_for_store(whole.history.found[position].revision, findings) {
         revisions.has(whole.history.found[position].revision)
       }
     }
 
     if origin is :point(position)
-        and (@verdicts[at].keeps() or @saved_by(at, findings) is not none) {
+        and (@verdicts[at].keeps() or @held_beneath(at, findings) is not none) {
       edit revision = @history.found[position].revision
       revisions.push(Revision { version: revision.version, value: revision.value.take() })
     }
@@ -160,7 +160,7 @@ spec fn Ruling.keeps_at(self, at: Int, revision: Revision) -> Bool {
 }
 
 // Whether this is one of the key's deletions, and a left-out table has an older value beneath it.
-pub spec fn Ruling.saves(self, revision: Revision, findings: Findings) -> Bool {
+pub spec fn Ruling.keeps_for_store(self, revision: Revision, findings: Findings) -> Bool {
   @history.revisions().has(revision)
     and revision.value is none
     and findings.beneath_delete(@history.key, revision.version) is not none

@@ -2,7 +2,7 @@
 part of ruling
 
 // Returns the place in the timeline of the revision at this position.
-spec fn place_of(ruling: Ruling, position: Int) -> Int {
+spec fn event_of(ruling: Ruling, position: Int) -> Int {
   ruling.origins.find_where(origin => origin is :point(each) and each == position) else -1
 }
 
@@ -57,7 +57,7 @@ proof fn read_value_is_kept(
   claim ruling.keeps(value)
 
   position = ruling.history.found.find_where(each => each.revision == value) else return
-  at = place_of(ruling, position)
+  at = event_of(ruling, position)
   next_event_hides(ruling, ranges, snapshots, omitted, at, snapshot)
 }
 
@@ -87,7 +87,7 @@ proof fn kept_value_stays_hidden(
       is_hidden(value.version, kept, kept_ranges, key, snapshot)
     }
   } by {
-    retention.kept_value_stays_hidden(
+    retention.kept_event_comes_in_time(
       timeline,
       snapshots,
       omitted.might_hold(key),
@@ -150,7 +150,7 @@ proof fn omitted_value_stays_hidden(
 
   position =
     ruling.history.found.find_where(each => version < each.revision.version <= snapshot) else return
-  at = place_of(ruling, position)
+  at = event_of(ruling, position)
   event_is_true(ruling, ranges, snapshots, omitted, at)
   last = timeline.find_last_where(event => event.version <= snapshot) else return
   event_is_true(ruling, ranges, snapshots, omitted, last)

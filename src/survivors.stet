@@ -126,7 +126,7 @@ fn kept_row(take ruling: Ruling, plan: Plan, verdicts: RangeVerdicts) -> Row {
 
   // A store takes nothing away, and adds just the deletions that have an older value beneath them.
   claim every revision in history.revisions() {
-    if (old ruling).keeps(revision) or (old ruling).saves(revision, plan.findings) {
+    if (old ruling).keeps(revision) or (old ruling).keeps_for_store(revision, plan.findings) {
       result.revisions.has(revision)
     }
   }

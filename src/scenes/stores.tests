@@ -4,7 +4,7 @@ import /src/listing
 import ./fixtures { with_fruit_store }
 import ./machine { disk_files, leftover_of, output_of, refusal, with_tables }
 
-test "explain names the older value in the store that saves a deletion" with scenarios {
+test "explain names the older value in the store that keeps a deletion" with scenarios {
   needless = "no kept value needs it, and no omitted file has an older value beneath it"
   holds = "the omitted file store/L1/000041.sst holds"
   with_fruit_store(() => {
